@@ -1,0 +1,40 @@
+// These tests break each rule in `State.rules` on purpose. The routes never do, so nothing else
+// would notice if a rule were weakened or removed.
+
+// Returns whether the rules let `user_id` make this edit, starting from a State in which Ann has
+// one notebook.
+fn is_allowed(user_id: Str, make_edit: fn(edit State)) -> Bool {
+  var before = State {}
+  put_notebook(edit before, "ann", "n0")
+  var after = copy before, tx = saved_state.fake_tx(user_id, Moment.epoch())
+  make_edit(edit after)
+  saved_state.run_rules(before, after, edit tx)
+  tx.broken_rule is none
+}
+
+fn put_notebook(edit state: State, owner: Str, id: Str) {
+  state.notebooks.put(id, Notebook { title: "Minor", owner, uploaded_at: Moment.epoch(), text: "" })
+}
+
+test "a notebook belongs to the member who uploaded it" {
+  expect is_allowed("bo", state => put_notebook(edit state, "bo", "n1"))
+  expect not is_allowed("bo", state => put_notebook(edit state, "ann", "n1"))
+}
+
+test "only its owner can change a notebook" {
+  expect is_allowed("ann", state => state.notebooks.remove("n0"))
+  expect not is_allowed("bo", state => state.notebooks.remove("n0"))
+  expect not is_allowed("bo", state => put_notebook(edit state, "bo", "n0"))
+}
+
+test "a member has at most 100 notebooks" {
+  expect is_allowed("ann", state => for i in 1..100 { put_notebook(edit state, "ann", "n{i}") })
+  expect not is_allowed("ann", state => for i in 1..101 { put_notebook(edit state, "ann", "n{i}") })
+}
+
+test "a removed member's notebooks are deleted, and nobody else's are" {
+  var state = State {}, tx = saved_state.fake_tx("ann", Moment.epoch())
+  for owner in ["ann", "bo"] { put_notebook(edit state, owner, owner) }
+  state.remove_member(edit tx, "ann")
+  expect state.notebooks.all().keys() == ["bo"]
+}
