@@ -1,0 +1,96 @@
+import ./course
+
+fn in_full(notation: Str, bells: Bells) -> Text { write(read(notation, bells)) }
+
+test "the usual ways of writing Plain Bob Minor are one method" {
+  notation = each(
+    "x16x16x16x16x16x12",
+    "x.16.x.16.x.16.x.16.x.16.x.12",
+    "X 16 X 16 X 16 X 16 X 16 X 12",
+    "-16-16-16,12",
+    "–16×16—16 , 12",
+    "x1x1x1,2",
+    "x6x6x6,2",
+    "&x16x16x16,+12",
+    "&-1-1-1, 2",
+    "+x16,&x16x16,+16x12",
+  )
+
+  expect in_full(notation, 6) == "x16x16x16x16x16x12"
+}
+
+test "a comma mirrors both of its sides, unless they're marked" {
+  expect in_full("3,1.5.1.5.1", 5) == "3.1.5.1.5.1.5.1.5.1"
+  expect in_full("3.1.5,1.3.5", 5) == "3.1.5.1.3.1.3.5.3.1"
+  expect in_full("&3.1.5,1.3.5", 5) == "3.1.5.1.3.1.3.5"
+  expect in_full("&3.1.5", 5) == "3.1.5.1.3"
+}
+
+test "a first or last position that's left out is filled in" {
+  expect in_full("4.3.23.34", 6) == "14.36.1236.34"
+  expect in_full("2.4.3", 7) == "127.147.3"
+  expect in_full("0.e.t", 12) == "10.ET.1T"
+  expect in_full("Z.1", 33) == "Z.1"
+}
+
+test "each mistake is named" {
+  expect read(each("", " . ", "x16,", ",12", "&"), 6) fails Mistake.no_steps
+  expect read("x1?", 6) fails Mistake.unknown_symbol("?")
+  expect read("x1é", 6) fails Mistake.unknown_symbol("é")
+  expect read("x(13)", 6) fails Mistake.unknown_symbol("(")
+  expect read("x&16", 6) fails Mistake.unknown_symbol("&")
+  expect read("x17", 6) fails Mistake.no_such_position("17")
+  expect read("x1612", 6) fails Mistake.out_of_order("1612")
+  expect read("x11", 6) fails Mistake.out_of_order("11")
+  expect read("x13", 6) fails Mistake.unpaired("13")
+  expect read("x1", 5) fails Mistake.unpaired("x")
+}
+
+// Returns the number of changes in a sound method's course, and the row that ends its first lead.
+fn rung(notation: Str, bells: Bells) -> (Int, Text) {
+  method = read(notation, bells)
+  rows = course.expand(method).rows
+  expect course.first_repeat(rows) is none
+  (rows.size - 1, methods.row_text(rows[method.steps.size]))
+}
+
+test "well-known methods have their well-known lengths and lead heads" {
+  expect rung("5.1.5.1.5,125", 5) == (40, "13524")            // Plain Bob Doubles
+  expect rung("3,1.5.1.5.1", 5) == (30, "12534")              // Grandsire Doubles
+  expect rung("3.1.7.3.1.3,1", 7) == (84, "6347251")          // Stedman Triples
+  expect rung("x36x14x12x36x14x56,12", 6) == (120, "156342")  // Cambridge Surprise Minor
+
+  // Bristol Surprise Major
+  expect rung("x58x14.58x58.36.14x14.58x14x18,18", 8) == (224, "14263857")
+}
+
+test "any method reads back as it was written" (bells: Bells, first: u32, rest: List<u32>) {
+  steps = ([first] + rest).map(bits => {
+    within = u32(u64(bits) & ((u64(1) << (bells - 1)) - 1))
+    Step(within & ~(within >> 1))
+  })
+
+  method = Method { bells, steps }
+  expect read(write(method), bells) == method
+}
+
+test "on six bells, a step keeps the positions that it names, and no inner one besides" {
+  named = each(1..64)
+  written = [0, 1, 2, 3, 4, 5].filter(i => ((named >> i) & 1) == 1).map(i => "{i + 1}").join("")
+  method = read(written, 6) catch e {
+    expect e == :unpaired(written)
+
+    // Two named positions have an odd number of bells between them.
+    expect any i in 1..written.size { (written[i] - written[i - 1]) % 2 == 0 }
+    return
+  }
+
+  row = methods.ring(methods.rounds(6), method.steps[0], 6)
+  for i in 0..6 {
+    if ((named >> i) & 1) == 1 { expect row[i] == i } else if 0 < i < 5 { expect row[i] != i }
+  }
+}
+
+test "any text is read or refused without a panic" (text: Text, bells: Bells) {
+  _ = read(text, bells) catch _ { return }
+}
