@@ -1,0 +1,99 @@
+// Reads a notebook's text, in which each entry is a line such as "Plain Bob | 6 | x16x16x16,12". A
+// faulty line is kept along with its fault, so that it doesn't hold up the others.
+import error
+import unicode
+import ./methods { Bells }
+import ./notation
+import ./verdicts { Examined }
+
+const max_entries = 1_000
+const max_line_bytes = 2_000
+const max_changes_in_all = 2_000_000
+
+// Why a line doesn't give a method.
+pub type Misreading = not_three_parts | no_name | unknown_bells | bad_notation(notation.Mistake)
+
+pub type Reading = unreadable(Misreading) | method(Examined)
+
+pub data Line { written: Text, name: Text, reading: Reading }
+
+pub fn Line.examined(self) -> read Examined? {
+  if @reading is :method(examined) { examined } else { none }
+}
+
+pub fn Misreading.message(self) -> Text {
+  match self {
+    :not_three_parts => "An entry is written as: name | bells | notation."
+    :no_name => "The method has no name."
+    :unknown_bells => "The bells have to be a number from 2 to 33, or a stage such as Minor."
+    :bad_notation(mistake) => mistake.message()
+  }
+}
+
+// Returns each entry with its line's number. Fails with 422 if there are none, or too much to
+// import.
+pub fn read_notebook(text: Str) -> List<(Int, Line)> {
+  var found = List<(Int, Line)>(), changes = 0
+  for index, untrimmed in text.trim_prefix("\u{feff}").lines() {
+    (number, written) = (index + 1, unicode.trim(untrimmed))
+    if written.is_empty() or written.starts_with("#") { continue }
+    if written.size > max_line_bytes {
+      fail error.new(422, "Line {number} has over {max_line_bytes} bytes.", code: "line_too_long")
+    }
+
+    if found.size == max_entries {
+      fail error.new(422, "A notebook has at most {max_entries} entries.", code: "too_many_entries")
+    }
+
+    line = read_line(written)
+    if line.examined() is some(examined) { changes += examined.changes }
+    if changes > max_changes_in_all {
+      fail error.new(
+        422,
+        "The methods have over {max_changes_in_all} changes. Split the notebook before line {number}.",
+        code: "too_many_changes",
+      )
+    }
+
+    found.push((number, line))
+  }
+
+  if found.is_empty() {
+    fail error.new(422, "The notebook has no entries.", code: "no_entries")
+  }
+
+  found
+}
+
+pub fn read_line(written: Str) -> Line {
+  [name, bells, steps] = written.split('|').map(part => unicode.trim(part))
+    else return Line { written, name: "", reading: :unreadable(:not_three_parts) }
+
+  Line { written, name, reading: read_parts(name, bells, steps) }
+}
+
+fn read_parts(name: Str, stage: Str, steps: Str) -> Reading {
+  if name.is_empty() { return :unreadable(:no_name) }
+  bells = read_bells(stage) else return :unreadable(:unknown_bells)
+  method = notation.read(steps, bells) catch mistake { return :unreadable(:bad_notation(mistake)) }
+  :method(verdicts.examine(method))
+}
+
+// What ringers call each number of bells.
+table Stage | bells: Bells {
+  singles   | 3
+  minimus   | 4
+  doubles   | 5
+  minor     | 6
+  triples   | 7
+  major     | 8
+  caters    | 9
+  royal     | 10
+  cinques   | 11
+  maximus   | 12
+}
+
+fn read_bells(text: Str) -> Bells? {
+  if Stage.from_name(text.lower_ascii()) is some(stage) { return stage.bells }
+  Bells.of(try text.to_int())
+}

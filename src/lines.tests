@@ -1,0 +1,46 @@
+import ./course
+
+fn verdict_of(written: Str) -> verdicts.Verdict? { read_line(written).examined()?.verdict }
+
+// Its course would have over 100,000 changes: each repetition has 22 steps, and it takes 4,620 of
+// them to come round, since its bells move in groups of 3, 4, 5, 7 and 11.
+pub const endless = "Endless | 30 | 3THV.1478AJxxxxxxxxxxxxxxxxxxxx"
+
+test "entries keep their lines' numbers, and blank lines and comments are skipped" {
+  found =
+    read_notebook("\u{feff}# Tuesday\r\n\r\n Bob | 6 | x16x16x16,12\r\nsmudge\nHunt|minimus|x14")
+  expect found.map(((number, line)) => (number, line.name)) == [(3, "Bob"), (4, ""), (5, "Hunt")]
+  expect found.map(((_, line)) => line.examined()?.changes) == [60, none, 8]
+}
+
+test "each reason that a line can't be read is named" {
+  expect read_line(each("Bob x16", "Bob | x16", "Bob | 6 | x16 | 12")).reading
+    == :unreadable(:not_three_parts)
+  expect read_line(" | 6 | x16").reading == :unreadable(:no_name)
+  expect read_line("Bob | {each("", "1", "34", "six")} | x16").reading
+    == :unreadable(:unknown_bells)
+  expect read_line("Bob | 6 |").reading == :unreadable(:bad_notation(:no_steps))
+}
+
+test "a method is sound, repeats a row or is too long" {
+  expect verdict_of("Bob | Minor | x16x16x16,12") == :sound
+  expect verdict_of("Slip | 6 | x16.16") == :repeats(course.Repeat { first: 1, again: 3 })
+  expect verdict_of(endless) == :too_long
+}
+
+test "a notebook is refused if it's empty or over a limit" {
+  expect read_notebook("# nothing\n") fails error.Error { status: 422, .. }
+
+  expect read_notebook("a\n".repeat(1_000)).size == 1_000
+  expect read_notebook("a\n".repeat(1_001)) fails error.Error { status: 422, .. }
+
+  expect read_notebook("a".repeat(2_000)).size == 1
+  expect read_notebook("a".repeat(2_001)) fails error.Error { status: 422, .. }
+}
+
+test "a notebook is refused if its methods have over two million changes" {
+  set_time_limit(120s)
+  full = "{endless}\n".repeat(20)
+  expect read_notebook(full).size == 20
+  expect read_notebook(full + "Hunt | 4 | x14") fails error.Error { status: 422, .. }
+}
