@@ -1,7 +1,11 @@
 // Signing up, logging in and leaving.
+import error
+import settings
+import sha256
 import server/account
 import server/http { Anyone, NoLimit, Request, Response, SignedIn }
 import server/members
+import server/rate
 import server/verbs { Verbs }
 import ./state { database, State }
 
@@ -18,11 +22,27 @@ pub fn add_routes(edit router: http.Router<Text>) {
   members.on_removed(edit router, database, State.remove_member)
 }
 
-// server/members limits these two itself.
-fn join(_: Anyone<NoLimit>, request: Request) -> Response {
+// What a ringer has to know to sign up, since every member can read every notebook.
+pub data JoinCode { secret: settings.Secret }
+
+// This limit is what keeps a stranger from guessing the code.
+type Joins {}
+
+Joins is http.Limit {
+  rate = rate.Rate { name: "joins", n: 60, per: 1h, burst: 60 }
+}
+
+fn join(_: Anyone<Joins>, request: Request) -> Response {
+  // The code comes first, or the sign-up's 409 would tell a stranger which names are taken.
+  sent = account.text_in(request, "code")
+  if not sha256.constant_time_eq(sent, settings.Given<JoinCode>.get().secret.expose()) {
+    fail error.forbidden("That isn't the tower's join code.", code: "wrong_code")
+  }
+
   members.sign_up_by_name(request, database)
 }
 
+// server/members limits logins itself.
 fn log_in(_: Anyone<NoLimit>, request: Request) -> Response {
   members.log_in_by_name(request, database)
 }

@@ -53,6 +53,7 @@ fn least_rotation(steps: [Step]) -> List<Step> {
   for start in 1..steps.size {
     invariant 0 <= best < start
     invariant every earlier in 0..start { not (begun_at(steps, earlier) < begun_at(steps, best)) }
+
     prove twice[start..start + steps.size] == begun_at(steps, start)
     prove twice[best..best + steps.size] == begun_at(steps, best)
     if twice[start..start + steps.size] < twice[best..best + steps.size] { best = start }
@@ -71,9 +72,11 @@ proof fn same_least_rotation(a: [Step], b: [Step], start: Int) {
   prove every k in 0..a.size { not (begun_at(b, k) < least_rotation(a)) } by {
     none_sorts_earlier(a, start, k)
   }
+
   prove every k in 0..a.size { not (begun_at(a, k) < least_rotation(b)) } by {
     none_sorts_earlier(b, a.size - start, k)
   }
+
   prove not (least_rotation(a) < least_rotation(b))
   prove not (least_rotation(b) < least_rotation(a))
 }

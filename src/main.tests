@@ -5,10 +5,14 @@ import server/scenarios { Reply, TestClient, anonymous, as_user, day, kill, star
 
 with scenarios
 
-fn with_server(scenario: fn()) { scenarios.run(main, scenario) }
+fn with_server(scenario: fn()) {
+  scenarios.run(main, settings: ["JOIN_CODE=look-to"], scenario)
+}
 
-fn sign_up(name: Str) -> TestClient {
-  as_user(name).with_login(anonymous().post("/join", "name={name}&password={name}+password", :form))
+fn sign_up(name: Str) -> TestClient { as_user(name).with_login(join(name, "look-to")) }
+
+fn join(name: Str, code: Str) -> Reply {
+  anonymous().post("/join", "name={name}&password={name}+password&code={code}", :form)
 }
 
 fn log_in(name: Str) -> TestClient {
@@ -38,6 +42,24 @@ test "an upload needs a member, a title and text" {
     expect upload(anonymous(), plain_bob).status() == 401
     expect ann.post("/notebooks", plain_bob, :text).status() == 400
     expect ann.call_with_bytes("POST", "/notebooks?title=a", [0xff]).status() == 400
+  })
+}
+
+test "joining takes the tower's code" {
+  with_server(() => {
+    for code in ["look", "look-too", "LOOK-TO"] { expect join("ann", code).status() == 403 }
+    expect join("ann", "").status() == 403
+    expect join("ann", "look-to").status() == 200
+
+    // A stranger can't find out that the name is taken.
+    expect join("ann", "guess").status() == 403
+  })
+}
+
+test "guessing the code is cut short" {
+  with_server(() => {
+    for i in 0..60 { expect join("ann", "guess{i}").status() == 403 }
+    expect join("ann", "look-to").status() == 429
   })
 }
 
