@@ -21,6 +21,8 @@ pub fn Line.examined(self) -> read Examined? {
   if @reading is :method(examined) { examined } else { none }
 }
 
+pub fn Line.is_sound(self) -> Bool { @examined()?.verdict == :sound }
+
 pub fn Misreading.message(self) -> Text {
   match self {
     :not_three_parts => "An entry is written as: name | bells | notation."

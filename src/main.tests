@@ -1,4 +1,5 @@
 // These tests run the real server on a simulated network, disk and clock.
+import tasks
 import server/access_test { Customer }
 import server/request_search
 import server/scenarios { Reply, TestClient, anonymous, as_user, day, kill, start, wait }
@@ -26,13 +27,75 @@ fn upload(member: TestClient, text: Str) -> Reply {
 
 const plain_bob = "Plain Bob | 6 | x16x16x16,12"
 
-test "a notebook is saved once for each idempotency key, even across a crash" {
+test "an upload's entries are listed with their faults, and survive a crash" {
   with_server(() => {
-    ann = sign_up("ann").with_header("idempotency-key", "k")
-    id = upload(ann, plain_bob).text_at("id")
+    ann = sign_up("ann")
+    uploaded = upload(ann, "{plain_bob}\n\nSlip | 6 | x16.16\nSmudge | 6 | x1?")
+    expect uploaded.status() == 201
+    expect uploaded.int_at("counts.entries") == 3 and uploaded.int_at("counts.faulty") == 2
+
     kill()
     start([])
-    expect upload(ann, plain_bob).text_at("id") == id
+    (bo, id) = (sign_up("bo"), uploaded.text_at("id"))
+    expect bo.get("/notebooks").text_at("items.0.uploaded_by") == "ann"
+    expect bo.get("/notebooks/{id}").body == uploaded.body
+
+    listed = bo.get("/notebooks/{id}/entries")
+    expect listed.json_at("items.0.fault") == "null"
+    expect listed.text_at("items.0.method.notation") == "x16x16x16x16x16x12"
+    expect listed.int_at("items.0.method.changes") == 60
+    expect listed.int_at("items.1.line") == 3
+    expect listed.text_at("items.1.fault.message") == "Row 3 repeats row 1."
+    expect listed.text_at("items.2.fault.code") == "bad_notation"
+    expect bo.get("/notebooks/{id}/entries/4").body == listed.json_at("items.2")
+    expect bo.get("/notebooks/{id}/entries/2").status() == 404
+    expect bo.get("/notebooks/other/entries").status() == 404
+  })
+}
+
+test "entries come in pages, in the order of their lines" {
+  with_server(() => {
+    ann = sign_up("ann")
+    id = upload(ann, "smudge\n".repeat(11)).text_at("id")
+    first = ann.get("/notebooks/{id}/entries?limit=9")
+    second = ann.get("/notebooks/{id}/entries?limit=9&from={first.text_at("next")}")
+    expect first.int_at("items.8.line") == 9 and second.int_at("items.0.line") == 10
+    expect second.int_at("items.size") == 2 and second.json_at("next") == "null"
+  })
+}
+
+test "an entry's rows are shown, even if one is repeated" {
+  with_server(() => {
+    ann = sign_up("ann")
+    id = upload(ann, "Hunt | 3 | 3.1\nSlip | 4 | x.x.14\nsmudge").text_at("id")
+    expect ann.get("/notebooks/{id}/entries/1/rows").json_at("rows")
+      == `["123","213","231","321","312","132","123"]`
+    expect ann.get("/notebooks/{id}/entries/2/rows").json_at("rows")
+      == `["1234","2143","1234","1324","3142","1324","1234"]`
+    expect ann.get("/notebooks/{id}/entries/3/rows").status() == 409
+  })
+}
+
+fn upload_once(member: TestClient, i: Int) -> Reply {
+  upload(member.with_header("idempotency-key", "key-{i}"), "{plain_bob}\nsmudge")
+}
+
+// This runs many times, each with a crash, a power loss or a disk fault at another moment.
+test "whatever fails, an upload is saved whole or not at all, and a retry doesn't save it twice" {
+  with_server(() => {
+    ann = sign_up("ann")
+    replies = simulate(() => tasks.map_index(2, i => upload_once(ann, i)))
+    saved = ann.get("/notebooks")
+    for reply in replies {
+      if reply.end is :status(201) { expect saved.contains(reply.text_at("id")) }
+    }
+
+    for i in 0..2 {
+      id = upload_once(ann, i).text_at("id")
+      expect ann.get("/notebooks/{id}/entries").int_at("items.size") == 2
+    }
+
+    expect ann.get("/notebooks").int_at("items.size") == 2
   })
 }
 
@@ -42,6 +105,8 @@ test "an upload needs a member, a title and text" {
     expect upload(anonymous(), plain_bob).status() == 401
     expect ann.post("/notebooks", plain_bob, :text).status() == 400
     expect ann.call_with_bytes("POST", "/notebooks?title=a", [0xff]).status() == 400
+    expect upload(ann, "# nothing").text_at("error") == "no_entries"
+    expect ann.get("/notebooks").int_at("items.size") == 0
   })
 }
 

@@ -1,9 +1,10 @@
-// The routes for members' notebooks.
+// The routes for members' notebooks and their entries. Every member can read all of them.
 import error
-import json { Json }
 import server/http { Created, Reply, Request, Response, SignedIn }
 import server/verbs { Verbs }
-import ./state { database, Notebook, Title }
+import ./lines
+import ./state { database, Entry, Notebook, Title }
+import ./views { EntryView, NotebookView, Page, Paging, RowsView }
 
 const max_notebook_bytes = 128 << 10
 
@@ -11,17 +12,71 @@ pub fn add_routes(edit router: http.Router<Text>) {
   router.with(http.Options { max_body: max_notebook_bytes }, group => {
     group.write("POST /notebooks", upload)
   })
+
+  router.read("GET /notebooks", list)
+  router.read("GET /notebooks/:id", show)
+  router.read("GET /notebooks/:id/entries", list_entries)
+  router.read("GET /notebooks/:id/entries/:line", show_entry)
+  router.read("GET /notebooks/:id/entries/:line/rows", show_rows)
 }
 
 data Upload is http.Query { title: Title }
-data NotebookView is Json { id: Text, title: Text }
 
 fn upload(caller: SignedIn<Text>, request: Request, query: Upload, body: http.Body) -> Response {
   text = body.bytes.utf8() else fail error.bad_request("A notebook has to be UTF-8 text.")
+
+  // Expanding can take a second, so it's done before the change, which other writers wait for.
+  found = request.compute(() => lines.read_notebook(text))
   database.write(request, caller, (state, tx) => {
     id = tx.new_id()
-    notebook = Notebook { title: query.title, owner: tx.user_id, uploaded_at: tx.now, text }
+    owner_name = error.found(tx.members.get(tx.user_id)).name
+    notebook = Notebook { title: query.title, owner: tx.user_id, owner_name, uploaded_at: tx.now }
     state.notebooks.insert(id, notebook)
-    Created(NotebookView { id, title: query.title }).respond()
+    for (number, line) in found { state.entries.insert((id, number), Entry { line }) }
+    Created(views.of_notebook(state, id, notebook)).respond()
+  })
+}
+
+fn list(_: SignedIn<Text>, request: Request, paging: Paging) -> Page<NotebookView> {
+  database.read(request, state => {
+    page = state.notebooks.all()
+      .reversed()
+      .page(paging.from, paging.limit, (id, notebook) => { views.of_notebook(state, id, notebook) })
+
+    Page { items: page.items, next: page.next }
+  })
+}
+
+fn show(_: SignedIn<Text>, request: Request, id: Str) -> NotebookView {
+  database.read(
+    request,
+    state => views.of_notebook(state, id, error.found(state.notebooks.get(id))),
+  )
+}
+
+fn list_entries(_: SignedIn<Text>, request: Request, id: Str, paging: Paging) -> Page<EntryView> {
+  database.read(request, state => {
+    _ = error.found(state.notebooks.get(id))
+    page = state.entries.all()
+      .under(id)
+      .page(paging.from, paging.limit, (key, entry) => { views.of_entry(key, entry) })
+
+    Page { items: page.items, next: page.next }
+  })
+}
+
+fn show_entry(_: SignedIn<Text>, request: Request, id: Str, line: Int) -> EntryView {
+  database.read(request, state => {
+    views.of_entry((id, line), error.found(state.entries.get((id, line))))
+  })
+}
+
+fn show_rows(_: SignedIn<Text>, request: Request, id: Str, line: Int) -> RowsView {
+  database.read(request, state => {
+    entry = error.found(state.entries.get((id, line)))
+    examined = entry.line.examined()
+      else fail error.conflict("The entry can't be read, so it has no rows.", code: "unreadable")
+
+    views.of_rows(examined.method)
   })
 }

@@ -13,8 +13,12 @@ fn is_allowed(user_id: Str, make_edit: fn(edit State)) -> Bool {
 }
 
 fn put_notebook(edit state: State, owner: Str, id: Str) {
-  state.notebooks.put(id, Notebook { title: "Minor", owner, uploaded_at: Moment.epoch(), text: "" })
+  uploaded_at = Moment.epoch()
+  state.notebooks.put(id, Notebook { title: "Minor", owner, owner_name: owner, uploaded_at })
+  state.entries.put((id, 1), entry("Hunt | 4 | x14"))
 }
+
+fn entry(written: Str) -> Entry { Entry { line: lines.read_line(written) } }
 
 test "a notebook belongs to the member who uploaded it" {
   expect is_allowed("bo", state => put_notebook(edit state, "bo", "n1"))
@@ -22,9 +26,17 @@ test "a notebook belongs to the member who uploaded it" {
 }
 
 test "only its owner can change a notebook" {
-  expect is_allowed("ann", state => state.notebooks.remove("n0"))
-  expect not is_allowed("bo", state => state.notebooks.remove("n0"))
+  expect is_allowed("ann", state => state.remove_notebook("n0"))
+  expect not is_allowed("bo", state => state.remove_notebook("n0"))
   expect not is_allowed("bo", state => put_notebook(edit state, "bo", "n0"))
+}
+
+test "entries come and go with their notebook" {
+  expect not is_allowed("ann", state => state.notebooks.remove("n0"))
+  expect not is_allowed("ann", state => state.entries.remove(("n0", 1)))
+  for key in [("n0", 1), ("n0", 2), ("n1", 1)] {
+    expect not is_allowed("ann", state => state.entries.put(key, entry("smudge")))
+  }
 }
 
 test "a member has at most 100 notebooks" {
@@ -36,5 +48,5 @@ test "a removed member's notebooks are deleted, and nobody else's are" {
   var state = State {}, tx = saved_state.fake_tx("ann", Moment.epoch())
   for owner in ["ann", "bo"] { put_notebook(edit state, owner, owner) }
   state.remove_member(edit tx, "ann")
-  expect state.notebooks.all().keys() == ["bo"]
+  expect state.notebooks.all().keys() == ["bo"] and state.entries.all().keys() == [("bo", 1)]
 }

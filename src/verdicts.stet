@@ -1,4 +1,5 @@
 // Decides whether a method is fit for the library.
+import server/store
 import ./course { comes_round, expand, Repeat }
 import ./cycles
 import ./methods { Method }
@@ -12,6 +13,8 @@ pub type Examined {
   pub readonly changes: Int,  // how many were rung, which is all of them unless it's too long
   pub readonly verdict: Verdict,
 }
+
+pub Examined is store.Row
 
 // The method comes back to the start, and rings no row twice before that.
 pub spec fn is_sound(method: Method, rows: [methods.Row]) -> Bool {

@@ -1,0 +1,102 @@
+// What the routes send. These types are apart from the stored ones, so that a field isn't sent just
+// because it's saved.
+import json { Json }
+import server/http
+import ./course
+import ./lines { Line }
+import ./methods { Method }
+import ./notation
+import ./state { Entry, EntryKey, Notebook, State }
+import ./verdicts { Examined }
+
+pub type PageSize = Int where 1 <= it <= 200
+pub data Paging is http.Query { from: Text = "", limit: PageSize = 50 }
+
+// `next` is the following page's `from`.
+pub data Page<T> { items: List<T>, next: Text? }
+pub Page<T: Json> is Json { writes_null = true }
+
+pub data Counts { entries: Int, faulty: Int }
+
+pub data NotebookView is Json {
+  id: Text,
+  title: Text,
+  uploaded_by: Text,
+  uploaded_at: Moment,
+  counts: Counts,
+}
+
+pub fn of_notebook(state: State, id: Str, notebook: Notebook) -> NotebookView {
+  var counts = Counts { entries: 0, faulty: 0 }
+  for row in state.entries.all().under(id) {
+    counts.entries += 1
+    if not row.value().line.is_sound() { counts.faulty += 1 }
+  }
+
+  Notebook { title, owner_name, uploaded_at, .. } = notebook
+  NotebookView { id, title, uploaded_by: owner_name, uploaded_at, counts }
+}
+
+pub data MethodView { bells: Int, notation: Text, steps: Int, changes: Int? }
+pub MethodView is Json { writes_null = true }
+
+fn of_method(examined: Examined) -> MethodView {
+  MethodView {
+    bells: examined.method.bells,
+    notation: notation.write(examined.method),
+    steps: examined.method.steps.size,
+    changes: if examined.verdict is :too_long { none } else { examined.changes },
+  }
+}
+
+pub data FaultView { code: Text, message: Text }
+
+fn fault_of(line: Line) -> FaultView? {
+  match line.reading {
+    :unreadable(why) => FaultView {
+      code: if why is :bad_notation(_) { "bad_notation" } else { "bad_line" },
+      message: why.message(),
+    }
+    :method(examined) => match examined.verdict {
+      :sound => none
+      :repeats(repeat) => FaultView {
+        code: "repeats_row",
+        message: "Row {repeat.again} repeats row {repeat.first}.",
+      }
+      :too_long => FaultView {
+        code: "too_long",
+        message: "The method doesn't come round within {examined.changes.with_commas()} changes.",
+      }
+    }
+  }
+}
+
+pub data EntryView {
+  notebook: Text,
+  line: Int,
+  written: Text,
+  name: Text,
+  method: MethodView?,
+  fault: FaultView?,
+}
+
+pub EntryView is Json { writes_null = true }
+
+pub fn of_entry(key: EntryKey, entry: Entry) -> EntryView {
+  EntryView {
+    notebook: key.0,
+    line: key.1,
+    written: entry.line.written,
+    name: entry.line.name,
+    method: entry.line.examined().map(examined => of_method(examined)),
+    fault: fault_of(entry.line),
+  }
+}
+
+pub data RowsView is Json { rows: List<Text>, is_complete: Bool }
+
+// Rows aren't saved, since they're far larger than a method and quick to work out again.
+pub fn of_rows(method: Method) -> RowsView {
+  rung = course.expand(method)
+  RowsView { rows: rung.rows.map(row => methods.row_text(row)), is_complete: rung.is_complete }
+}
