@@ -59,7 +59,7 @@ fn list_entries(_: SignedIn<Text>, request: Request, id: Str, paging: Paging) ->
     _ = error.found(state.notebooks.get(id))
     page = state.entries.all()
       .under(id)
-      .page(paging.from, paging.limit, (key, entry) => { views.of_entry(key, entry) })
+      .page(paging.from, paging.limit, (key, entry) => { views.of_entry(state, key, entry) })
 
     Page { items: page.items, next: page.next }
   })
@@ -67,7 +67,7 @@ fn list_entries(_: SignedIn<Text>, request: Request, id: Str, paging: Paging) ->
 
 fn show_entry(_: SignedIn<Text>, request: Request, id: Str, line: Int) -> EntryView {
   database.read(request, state => {
-    views.of_entry((id, line), error.found(state.entries.get((id, line))))
+    views.of_entry(state, (id, line), error.found(state.entries.get((id, line))))
   })
 }
 

@@ -14,6 +14,14 @@ pub type EntryKey = (Text, Int)
 
 pub data Entry { line: Line }
 
+pub data EntryIndexes { fingerprint: store.Index<Text> }
+
+pub EntryIndexes is store.Indexes<EntryKey, Entry> {
+  fn add_keys(edit self, _key: EntryKey, entry: Entry) {
+    if entry.line.reading is :method(examined) { @fingerprint.add(examined.fingerprint) }
+  }
+}
+
 pub data NotebookIndexes { owner: store.Index<Text> }
 
 pub NotebookIndexes is store.Indexes<Text, Notebook> {
@@ -22,7 +30,7 @@ pub NotebookIndexes is store.Indexes<Text, Notebook> {
 
 pub type State {
   pub notebooks: store.Table<Text, Notebook, store.InMemory, NotebookIndexes> = store.Table(),
-  pub entries: store.Table<EntryKey, Entry> = store.Table(),
+  pub entries: store.Table<EntryKey, Entry, store.InMemory, EntryIndexes> = store.Table(),
 }
 
 pub State is store.Tables

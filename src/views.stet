@@ -3,6 +3,7 @@
 import json { Json }
 import server/http
 import ./course
+import ./duplicates
 import ./lines { Line }
 import ./methods { Method }
 import ./notation
@@ -16,7 +17,7 @@ pub data Paging is http.Query { from: Text = "", limit: PageSize = 50 }
 pub data Page<T> { items: List<T>, next: Text? }
 pub Page<T: Json> is Json { writes_null = true }
 
-pub data Counts { entries: Int, faulty: Int }
+pub data Counts { entries: Int, faulty: Int, duplicates: Int }
 
 pub data NotebookView is Json {
   id: Text,
@@ -27,10 +28,11 @@ pub data NotebookView is Json {
 }
 
 pub fn of_notebook(state: State, id: Str, notebook: Notebook) -> NotebookView {
-  var counts = Counts { entries: 0, faulty: 0 }
+  var counts = Counts { entries: 0, faulty: 0, duplicates: 0 }
   for row in state.entries.all().under(id) {
     counts.entries += 1
     if not row.value().line.is_sound() { counts.faulty += 1 }
+    if duplicates.is_duplicate(state, row.key()) { counts.duplicates += 1 }
   }
 
   Notebook { title, owner_name, uploaded_at, .. } = notebook
@@ -71,6 +73,9 @@ fn fault_of(line: Line) -> FaultView? {
   }
 }
 
+// Another entry that has the same cycle of steps.
+pub data TwinView { notebook: Text, line: Int, name: Text }
+
 pub data EntryView {
   notebook: Text,
   line: Int,
@@ -78,11 +83,13 @@ pub data EntryView {
   name: Text,
   method: MethodView?,
   fault: FaultView?,
+  is_duplicate: Bool,
+  same_as_entries: List<TwinView>,
 }
 
 pub EntryView is Json { writes_null = true }
 
-pub fn of_entry(key: EntryKey, entry: Entry) -> EntryView {
+pub fn of_entry(state: State, key: EntryKey, entry: Entry) -> EntryView {
   EntryView {
     notebook: key.0,
     line: key.1,
@@ -90,6 +97,10 @@ pub fn of_entry(key: EntryKey, entry: Entry) -> EntryView {
     name: entry.line.name,
     method: entry.line.examined().map(examined => of_method(examined)),
     fault: fault_of(entry.line),
+    is_duplicate: duplicates.is_duplicate(state, key),
+    same_as_entries: duplicates.earliest_twins(state, key, entry).map(((other, twin)) => {
+      TwinView { notebook: other.0, line: other.1, name: twin.line.name }
+    }),
   }
 }
 
