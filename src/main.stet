@@ -10,12 +10,16 @@ import server/http
 import server/members
 import server/saved_state
 import ./accounts
+import ./library
 import ./notebooks
-import ./state { database }
+import ./review
+import ./state { captain_role, database }
 
 fn add_routes(edit router: http.Router<Text>) {
   accounts.add_routes(edit router)
   notebooks.add_routes(edit router)
+  review.add_routes(edit router)
+  library.add_routes(edit router)
   router.health("/healthz", () => true)
 }
 
@@ -34,12 +38,14 @@ fn main() {
 
   http_config = http.Config {
     max_body: 65_536,
+    staff_role: captain_role,
     logged_params: ["id"],  // The log shows each write's :id, so it mustn't be a secret.
   }
 
   // Check the settings first, since opening the data may upgrade it, and that can't be undone.
   http_config.validate(host)
   with saved_state.Store = database.open(), settings.Given = settings.give(join_code) {
+    members.add_admin_from_env("CAPTAIN_NAME", "CAPTAIN_PASSWORD", database)
     cores.each(config.core_count(port), _ => {
       http.serve(
         host,

@@ -2,12 +2,19 @@
 import tasks
 import server/access_test { Customer }
 import server/request_search
-import server/scenarios { Reply, TestClient, anonymous, as_user, day, kill, start, wait }
+import server/scenarios {
+  Reply, TestClient, anonymous, as_user, becomes_true, day, kill, power_loss, start, wait,
+}
+import ./lines
 
 with scenarios
 
 fn with_server(scenario: fn()) {
-  scenarios.run(main, settings: ["JOIN_CODE=look-to"], scenario)
+  scenarios.run(
+    main,
+    settings: ["JOIN_CODE=look-to", "CAPTAIN_NAME=tess", "CAPTAIN_PASSWORD=tess password"],
+    scenario,
+  )
 }
 
 fn sign_up(name: Str) -> TestClient { as_user(name).with_login(join(name, "look-to")) }
@@ -19,6 +26,12 @@ fn join(name: Str, code: Str) -> Reply {
 fn log_in(name: Str) -> TestClient {
   as_user(name)
     .with_login(anonymous().post("/login", "name={name}&password={name}+password", :form))
+}
+
+fn log_in_captain() -> TestClient { log_in("tess") }
+
+fn accept(client: TestClient, notebook: Str, line: Int) -> Reply {
+  client.post("/notebooks/{notebook}/entries/{line}/accept", "")
 }
 
 fn upload(member: TestClient, text: Str) -> Reply {
@@ -121,6 +134,76 @@ test "duplicates that are uploaded at the same time are all flagged" {
   })
 }
 
+test "the captain accepts a sound entry, and the library survives a power loss" {
+  with_server(() => {
+    (ann, captain) = (sign_up("ann"), log_in_captain())
+    notebook = upload(ann, "{plain_bob}\nhunt | 3 | 3.1").text_at("id")
+    expect accept(ann, notebook, 1).status() == 403
+    expect accept(captain, notebook, 3).status() == 404
+    bob = accept(captain, notebook, 1)
+    expect bob.status() == 201
+    hunt = accept(captain, notebook, 2).text_at("id")
+    expect accept(captain, notebook, 2).text_at("error") == "already_accepted"
+
+    power_loss()
+    start([])
+    listed = ann.get("/library")
+    expect listed.text_at("items.0.name") == "hunt" and listed.json_at("items.1") == bob.body
+    expect ann.get("/library/{bob.text_at("id")}").body == bob.body
+    expect ann.get("/library/{hunt}/rows").json_at("rows")
+      == `["123","213","231","321","312","132","123"]`
+
+    // An entry isn't a duplicate of itself.
+    expect ann.get("/notebooks/{notebook}/entries/1").json_at("is_duplicate") == "false"
+  })
+}
+
+test "a faulty entry is never accepted" {
+  with_server(() => {
+    captain = log_in_captain()
+    faulty = [
+      "Slip | 6 | x16.16",
+      "Twice | 3 | 3.1.3.1",
+      "Smudge | 6 | x1?",
+      "smudge",
+      lines.endless,
+    ]
+    notebook = upload(captain, faulty.join("\n")).text_at("id")
+    for line in 1..=5 {
+      expect accept(captain, notebook, line).text_at("error") == "faulty"
+    }
+
+    expect captain.get("/library").int_at("items.size") == 0
+  })
+}
+
+test "a duplicate of a library method is flagged and refused, even once its source has gone" {
+  with_server(() => {
+    (ann, bo, captain) = (sign_up("ann"), sign_up("bo"), log_in_captain())
+    method = accept(captain, upload(ann, plain_bob).text_at("id"), 1).text_at("id")
+    expect ann.delete("/me").status() == 204
+    expect becomes_true(1m, () => bo.get("/notebooks").int_at("items.size") == 0)
+
+    notebook = upload(bo, "Mine | 6 | 16x12x16x16x16x16x").text_at("id")
+    entry = bo.get("/notebooks/{notebook}/entries/1")
+    expect entry.json_at("is_duplicate") == "true" and entry.int_at("same_as_entries.size") == 0
+    expect entry.text_at("same_as_library.id") == method
+    expect accept(captain, notebook, 1).text_at("error") == "duplicate"
+    expect bo.get("/library/{method}").text_at("name") == "Plain Bob"
+  })
+}
+
+test "when two duplicates are accepted at the same time, only one gets in" {
+  with_server(() => {
+    captain = log_in_captain()
+    notebook = upload(captain, "A | 4 | x14\nB | 4 | 14x").text_at("id")
+    statuses =
+      simulate(only: [], () => tasks.map_index(2, i => accept(captain, notebook, i + 1).status()))
+    expect statuses.sorted() == [201, 409]
+    expect captain.get("/library").int_at("items.size") == 1
+  })
+}
+
 fn upload_once(member: TestClient, i: Int) -> Reply {
   upload(member.with_header("idempotency-key", "key-{i}"), "{plain_bob}\nsmudge")
 }
@@ -184,8 +267,15 @@ test "an old session needs the password to delete the account" {
 
 fn set_up_member(name: Str) -> Customer {
   (member, spare) = (sign_up(name), log_in(name))
-  _ = upload(member, plain_bob)
-  Customer { people: [member], leavers: [(spare, spare.new_request("POST", "/logout", ""))] }
+  captain = log_in_captain()
+  text = "{plain_bob}\n{name} | 4 | x14\n{name} | 4 | 14x\nSlip | 6 | x16.16\nsmudge"
+  notebook = upload(member, text).text_at("id")
+  _ = accept(captain, notebook, 1)
+  Customer {
+    people: [member],
+    staff: [captain],
+    leavers: [(spare, spare.new_request("POST", "/logout", ""))],
+  }
 }
 
 // This sends thousands of generated requests, and fails if one breaks a rule in state.stet, causes

@@ -1,8 +1,13 @@
 // The stored data, and the rules that every change to it has to pass.
+import unicode
 import server/saved_state { Tx }
 import server/store
 import ./lines { Line }
+import ./verdicts { Examined }
+import ./course
+import ./cycles
 
+pub const captain_role = 1
 pub const max_notebooks_per_member = 100
 
 pub type Title = Text where 1 <= it.char_count() <= 200
@@ -28,9 +33,20 @@ pub NotebookIndexes is store.Indexes<Text, Notebook> {
   fn add_keys(edit self, _id: Text, notebook: Notebook) { @owner.add(notebook.owner) }
 }
 
+// A method in the library, whose key is its fingerprint. It's a copy, so it outlasts the notebook
+// that it came from.
+pub data Accepted { name: Text, examined: Examined, source: EntryKey, accepted_at: Moment }
+
+pub data LibraryIndexes { name: store.Index<Text> }
+
+pub LibraryIndexes is store.Indexes<Text, Accepted> {
+  fn add_keys(edit self, _id: Text, accepted: Accepted) { @name.add(unicode.lower(accepted.name)) }
+}
+
 pub type State {
   pub notebooks: store.Table<Text, Notebook, store.InMemory, NotebookIndexes> = store.Table(),
   pub entries: store.Table<EntryKey, Entry, store.InMemory, EntryIndexes> = store.Table(),
+  pub library: store.Table<Text, Accepted, store.InMemory, LibraryIndexes> = store.Table(),
 }
 
 pub State is store.Tables
@@ -44,15 +60,38 @@ pub fn State.remove_notebook(edit self, id: Str) {
 
 // Deletes a removed member's notebooks. The server library calls it as that member.
 pub fn State.remove_member(edit self, edit tx: Tx, _member_id: Str) {
-  State { notebooks: _, entries: _ } = self  // A new table won't compile until it's listed here.
+  // A new table won't compile until it's listed here. The library belongs to the tower.
+  State { notebooks: _, entries: _, library: _ } = self
   for id in @notebooks.all_with_key(it => it.owner, tx.user_id).keys() { @remove_notebook(id) }
+}
+
+// This rings the method again, and doesn't trust what was saved about it at its upload.
+fn belongs_in_library(id: Str, accepted: Accepted) -> Bool {
+  spec method = accepted.examined.method
+  claim if result { verdicts.is_sound(method, course.expand(method).rows) }
+  claim if result { id == cycles.fingerprint(method) }
+
+  again = verdicts.examine(accepted.examined.method)
+  again.verdict is :sound and again.fingerprint == id
 }
 
 pub State is saved_state.Stored {
   keeps_members = true
 
   fn rules(before: State, after: State, edit tx: Tx) {
-    State { notebooks, entries } = after  // A new table won't compile until it's listed here.
+    // A new table won't compile until it's listed here.
+    State { notebooks, entries, library } = after
+
+    is_captain = tx.role >= captain_role
+    only_captain = library.all_changes(before.library, (_, _, _) => is_captain)
+    tx.guard_rule("only the captain changes the library", only_captain)
+
+    only_sound = library.all_changes(before.library, (id, _, new_row) => {
+      accepted = new_row else return true
+      belongs_in_library(id, accepted)
+    })
+
+    tx.guard_rule("the library has only sound methods, each under its fingerprint", only_sound)
 
     true_owner = notebooks.all_new_values(before.notebooks, it => it.owner, id => id == tx.user_id)
     tx.guard_rule("a notebook belongs to the member who uploaded it", true_owner)

@@ -2,11 +2,13 @@
 // would notice if a rule were weakened or removed.
 
 // Returns whether the rules let `user_id` make this edit, starting from a State in which Ann has
-// one notebook.
+// one notebook and the library has one method. The user named "captain" has that role.
 fn is_allowed(user_id: Str, make_edit: fn(edit State)) -> Bool {
   var before = State {}
   put_notebook(edit before, "ann", "n0")
-  var after = copy before, tx = saved_state.fake_tx(user_id, Moment.epoch())
+  before.library.put(hunt_id(), accepted_as(hunt))
+  role = if user_id == "captain" { captain_role } else { 0 }
+  var after = copy before, tx = saved_state.fake_tx(user_id, Moment.epoch(), role)
   make_edit(edit after)
   saved_state.run_rules(before, after, edit tx)
   tx.broken_rule is none
@@ -15,10 +17,38 @@ fn is_allowed(user_id: Str, make_edit: fn(edit State)) -> Bool {
 fn put_notebook(edit state: State, owner: Str, id: Str) {
   uploaded_at = Moment.epoch()
   state.notebooks.put(id, Notebook { title: "Minor", owner, owner_name: owner, uploaded_at })
-  state.entries.put((id, 1), entry("Hunt | 4 | x14"))
+  state.entries.put((id, 1), entry(hunt))
 }
 
 fn entry(written: Str) -> Entry { Entry { line: lines.read_line(written) } }
+
+const hunt = "Hunt | 4 | x14"
+
+fn accepted_as(written: Str) -> Accepted {
+  line = lines.read_line(written)
+  examined = line.examined() else panic("unreadable")
+  Accepted { name: line.name, examined, source: ("n0", 1), accepted_at: Moment.epoch() }
+}
+
+fn hunt_id() -> Text { accepted_as(hunt).examined.fingerprint }
+
+fn add_method(edit state: State, written: Str) {
+  accepted = accepted_as(written)
+  state.library.put(accepted.examined.fingerprint, accepted)
+}
+
+test "only the captain changes the library" {
+  user = each("captain", "ann", "")
+  expect is_allowed(user, state => add_method(edit state, "Hunt | 6 | x16")) == (user == "captain")
+  expect is_allowed(user, state => add_method(edit state, "Own | 4 | x14")) == (user == "captain")
+  expect is_allowed(user, state => state.library.remove(hunt_id())) == (user == "captain")
+}
+
+test "the library has only sound methods, each under its fingerprint" {
+  expect not is_allowed("captain", state => add_method(edit state, "Slip | 6 | x16.16"))
+  expect not is_allowed("captain", state => add_method(edit state, lines.endless))
+  expect not is_allowed("captain", state => state.library.put("other", accepted_as(hunt)))
+}
 
 test "a notebook belongs to the member who uploaded it" {
   expect is_allowed("bo", state => put_notebook(edit state, "bo", "n1"))

@@ -7,7 +7,7 @@ import ./duplicates
 import ./lines { Line }
 import ./methods { Method }
 import ./notation
-import ./state { Entry, EntryKey, Notebook, State }
+import ./state { Accepted, Entry, EntryKey, Notebook, State }
 import ./verdicts { Examined }
 
 pub type PageSize = Int where 1 <= it <= 200
@@ -76,6 +76,8 @@ fn fault_of(line: Line) -> FaultView? {
 // Another entry that has the same cycle of steps.
 pub data TwinView { notebook: Text, line: Int, name: Text }
 
+pub data LibraryTwinView { id: Text, name: Text }
+
 pub data EntryView {
   notebook: Text,
   line: Int,
@@ -84,6 +86,7 @@ pub data EntryView {
   method: MethodView?,
   fault: FaultView?,
   is_duplicate: Bool,
+  same_as_library: LibraryTwinView?,
   same_as_entries: List<TwinView>,
 }
 
@@ -98,10 +101,20 @@ pub fn of_entry(state: State, key: EntryKey, entry: Entry) -> EntryView {
     method: entry.line.examined().map(examined => of_method(examined)),
     fault: fault_of(entry.line),
     is_duplicate: duplicates.is_duplicate(state, key),
+    same_as_library: duplicates.twin_in_library(state, key, entry).map(twin => {
+      LibraryTwinView { id: twin.examined.fingerprint, name: twin.name }
+    }),
     same_as_entries: duplicates.earliest_twins(state, key, entry).map(((other, twin)) => {
       TwinView { notebook: other.0, line: other.1, name: twin.line.name }
     }),
   }
+}
+
+pub data AcceptedView is Json { id: Text, name: Text, method: MethodView, accepted_at: Moment }
+
+pub fn of_accepted(accepted: Accepted) -> AcceptedView {
+  Accepted { name, examined, accepted_at, .. } = accepted
+  AcceptedView { id: examined.fingerprint, name, method: of_method(examined), accepted_at }
 }
 
 pub data RowsView is Json { rows: List<Text>, is_complete: Bool }

@@ -1,0 +1,28 @@
+// The routes for the tower's library of accepted methods.
+import error
+import server/http { Request, SignedIn }
+import server/verbs { Verbs }
+import ./state { database }
+import ./views { AcceptedView, Page, Paging, RowsView }
+
+pub fn add_routes(edit router: http.Router<Text>) {
+  router.read("GET /library", list)
+  router.read("GET /library/:id", show)
+  router.read("GET /library/:id/rows", show_rows)
+}
+
+fn list(_: SignedIn<Text>, request: Request, paging: Paging) -> Page<AcceptedView> {
+  database.read(request, state => {
+    by_name = state.library.all_by(it => it.name)
+    page = by_name.page(paging.from, paging.limit, (_, accepted) => views.of_accepted(accepted))
+    Page { items: page.items, next: page.next }
+  })
+}
+
+fn show(_: SignedIn<Text>, request: Request, id: Str) -> AcceptedView {
+  database.read(request, state => views.of_accepted(error.found(state.library.get(id))))
+}
+
+fn show_rows(_: SignedIn<Text>, request: Request, id: Str) -> RowsView {
+  database.read(request, state => views.of_rows(error.found(state.library.get(id)).examined.method))
+}
