@@ -34,6 +34,10 @@ fn accept(client: TestClient, notebook: Str, line: Int) -> Reply {
   client.post("/notebooks/{notebook}/entries/{line}/accept", "")
 }
 
+fn reject(client: TestClient, notebook: Str, line: Int) -> Reply {
+  client.post("/notebooks/{notebook}/entries/{line}/reject", `{"reason":"See me."}`)
+}
+
 fn upload(member: TestClient, text: Str) -> Reply {
   member.post("/notebooks?title=Practice", text, :text)
 }
@@ -204,6 +208,52 @@ test "when two duplicates are accepted at the same time, only one gets in" {
   })
 }
 
+fn names_in(page: Reply) -> Text {
+  List.filled_by(page.int_at("items.size"), i => page.text_at("items.{i}.name")).join("")
+}
+
+test "the captain reviews what's undecided, oldest first, and can pick out one kind" {
+  with_server(() => {
+    (ann, captain) = (sign_up("ann"), log_in_captain())
+    first = upload(ann, "A | 4 | x14\nB | 6 | x16\nC | 6 | x16.16").text_at("id")
+    second = upload(ann, "D | 4 | 14x\nE | 6 | ?\nF | 6 | 16x16").text_at("id")
+    expect ann.get("/review").status() == 403
+    expect captain.get("/review?only=odd").status() == 400
+    for (only, names) in [
+      ("", "ABCDEF"),
+      ("faulty", "CEF"),
+      ("duplicate", "ACDF"),
+      ("clean", "B"),
+    ] {
+      expect names_in(captain.get("/review?only={only}")) == names
+    }
+
+    next = captain.get("/review?only=faulty&limit=2").text_at("next")
+    expect names_in(captain.get("/review?only=faulty&from={next}")) == "F"
+
+    expect accept(captain, first, 1).status() == 201 and reject(captain, second, 2).status() == 200
+    expect names_in(captain.get("/review")) == "BCDF"
+  })
+}
+
+test "a member sees why an entry was rejected, and the captain can still accept it" {
+  with_server(() => {
+    (ann, captain) = (sign_up("ann"), log_in_captain())
+    notebook = upload(ann, plain_bob).text_at("id")
+    path = "/notebooks/{notebook}/entries/1"
+    expect reject(ann, notebook, 1).status() == 403
+    expect ann.get(path).text_at("status") == "pending"
+
+    expect reject(captain, notebook, 1).text_at("status") == "rejected"
+    expect ann.get(path).text_at("rejection") == "See me."
+
+    expect accept(captain, notebook, 1).status() == 201
+    expect reject(captain, notebook, 1).text_at("error") == "already_accepted"
+    expect ann.get(path).text_at("status") == "accepted"
+    expect ann.get(path).json_at("rejection") == "null"
+  })
+}
+
 fn upload_once(member: TestClient, i: Int) -> Reply {
   upload(member.with_header("idempotency-key", "key-{i}"), "{plain_bob}\nsmudge")
 }
@@ -271,6 +321,7 @@ fn set_up_member(name: Str) -> Customer {
   text = "{plain_bob}\n{name} | 4 | x14\n{name} | 4 | 14x\nSlip | 6 | x16.16\nsmudge"
   notebook = upload(member, text).text_at("id")
   _ = accept(captain, notebook, 1)
+  _ = reject(captain, notebook, 3)
   Customer {
     people: [member],
     staff: [captain],

@@ -1,12 +1,57 @@
 // The routes by which the captain decides about entries.
 import error
+import json { Json }
 import server/http { Created, Reply, Request, Response, Staff }
 import server/verbs { Verbs }
-import ./state { Accepted, database, EntryKey, State }
-import ./views
+import ./duplicates
+import ./state { Accepted, database, Entry, EntryKey, Reason, State }
+import ./views { EntryView, Page, Paging }
 
 pub fn add_routes(edit router: http.Router<Text>) {
+  router.read("GET /review", list_pending)
   router.write("POST /notebooks/:id/entries/:line/accept", accept)
+  router.write("POST /notebooks/:id/entries/:line/reject", reject)
+}
+
+type Kind = faulty | duplicate | clean
+data Wanted is http.Query { only: Kind? }
+
+fn is_of_kind(state: State, key: EntryKey, entry: Entry, kind: Kind) -> Bool {
+  match kind {
+    :faulty => not entry.line.is_sound()
+    :duplicate => duplicates.is_duplicate(state, key)
+    :clean => entry.line.is_sound() and not duplicates.is_duplicate(state, key)
+  }
+}
+
+fn list_pending(
+  _: Staff<Text>,
+  request: Request,
+  wanted: Wanted,
+  paging: Paging,
+) -> Page<EntryView> {
+  database.read(request, state => {
+    page = state.entries.all().page(paging.from, paging.limit, (key, entry) => {
+      if state.status(key, entry) is not :pending { return none }
+      if wanted.only is some(kind) and not is_of_kind(state, key, entry, kind) { return none }
+      views.of_entry(state, key, entry)
+    })
+
+    Page { items: page.items, next: page.next }
+  })
+}
+
+data Rejection is Json { reason: Reason }
+
+fn reject(captain: Staff<Text>, request: Request, id: Str, line: Int, sent: Rejection) -> Response {
+  database.write(request, captain, (state, _) => {
+    key: EntryKey = (id, line)
+    var entry = error.found(state.entries.get(key))
+    if state.status(key, entry) is :accepted { fail already_accepted() }
+    entry.rejection = sent.reason
+    state.entries.put(key, entry)
+    http.json_of(200, views.of_entry(state, key, entry))
+  })
 }
 
 fn accept(captain: Staff<Text>, request: Request, id: Str, line: Int) -> Response {
@@ -34,6 +79,7 @@ fn add_to_library(edit state: State, key: EntryKey, now: Moment) -> Accepted {
 
   accepted = Accepted { name: entry.line.name, examined, source: key, accepted_at: now }
   state.library.insert(examined.fingerprint, accepted)
+  state.entries.put(key, Entry { ..entry, rejection: none })
   accepted
 }
 

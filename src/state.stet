@@ -17,7 +17,12 @@ pub data Notebook { title: Title, owner: Text, owner_name: Text, uploaded_at: Mo
 // An entry's notebook, and its line's number there.
 pub type EntryKey = (Text, Int)
 
-pub data Entry { line: Line }
+pub type Reason = Text where 1 <= it.char_count() <= 1_000
+
+// Whether an entry is accepted isn't saved here, since the library says that.
+pub data Entry { line: Line, rejection: Reason? = none }
+
+pub type Status = pending | accepted | rejected
 
 pub data EntryIndexes { fingerprint: store.Index<Text> }
 
@@ -53,6 +58,14 @@ pub State is store.Tables
 
 pub const database = saved_state.Database<State>.new()
 
+pub fn State.status(self, key: EntryKey, entry: Entry) -> Status {
+  if entry.line.examined() is some(examined) and @library.get(examined.fingerprint)?.source == key {
+    return :accepted
+  }
+
+  if entry.rejection is none { :pending } else { :rejected }
+}
+
 pub fn State.remove_notebook(edit self, id: Str) {
   @notebooks.remove(id)
   _ = @entries.remove_range(:under(id))
@@ -85,6 +98,12 @@ pub State is saved_state.Stored {
     is_captain = tx.role >= captain_role
     only_captain = library.all_changes(before.library, (_, _, _) => is_captain)
     tx.guard_rule("only the captain changes the library", only_captain)
+
+    only_captain_rejects = entries.all_changes(before.entries, (_, old_entry, new_entry) => {
+      is_captain or new_entry is none or new_entry?.rejection == old_entry?.rejection
+    })
+
+    tx.guard_rule("only the captain rejects an entry, or takes that back", only_captain_rejects)
 
     only_sound = library.all_changes(before.library, (id, _, new_row) => {
       accepted = new_row else return true

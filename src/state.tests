@@ -44,6 +44,12 @@ test "only the captain changes the library" {
   expect is_allowed(user, state => state.library.remove(hunt_id())) == (user == "captain")
 }
 
+test "only the captain rejects an entry" {
+  user = each("captain", "ann")
+  rejected = Entry { ..entry(hunt), rejection: "No." }
+  expect is_allowed(user, state => state.entries.put(("n0", 1), rejected)) == (user == "captain")
+}
+
 test "the library has only sound methods, each under its fingerprint" {
   expect not is_allowed("captain", state => add_method(edit state, "Slip | 6 | x16.16"))
   expect not is_allowed("captain", state => add_method(edit state, lines.endless))

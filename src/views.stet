@@ -7,7 +7,7 @@ import ./duplicates
 import ./lines { Line }
 import ./methods { Method }
 import ./notation
-import ./state { Accepted, Entry, EntryKey, Notebook, State }
+import ./state { Accepted, Entry, EntryKey, Notebook, State, Status }
 import ./verdicts { Examined }
 
 pub type PageSize = Int where 1 <= it <= 200
@@ -83,6 +83,8 @@ pub data EntryView {
   line: Int,
   written: Text,
   name: Text,
+  status: Status,
+  rejection: Text?,
   method: MethodView?,
   fault: FaultView?,
   is_duplicate: Bool,
@@ -98,6 +100,8 @@ pub fn of_entry(state: State, key: EntryKey, entry: Entry) -> EntryView {
     line: key.1,
     written: entry.line.written,
     name: entry.line.name,
+    status: state.status(key, entry),
+    rejection: entry.rejection,
     method: entry.line.examined().map(examined => of_method(examined)),
     fault: fault_of(entry.line),
     is_duplicate: duplicates.is_duplicate(state, key),
