@@ -1,6 +1,6 @@
 // The routes for the tower's library of accepted methods.
 import error
-import server/http { Request, SignedIn }
+import server/http { Request, Response, SignedIn, Staff }
 import server/verbs { Verbs }
 import ./state { database }
 import ./views { AcceptedView, Page, Paging, RowsView }
@@ -9,6 +9,7 @@ pub fn add_routes(edit router: http.Router<Text>) {
   router.read("GET /library", list)
   router.read("GET /library/:id", show)
   router.read("GET /library/:id/rows", show_rows)
+  router.write("DELETE /library/:id", withdraw)
 }
 
 fn list(_: SignedIn<Text>, request: Request, paging: Paging) -> Page<AcceptedView> {
@@ -25,4 +26,13 @@ fn show(_: SignedIn<Text>, request: Request, id: Str) -> AcceptedView {
 
 fn show_rows(_: SignedIn<Text>, request: Request, id: Str) -> RowsView {
   database.read(request, state => views.of_rows(error.found(state.library.get(id)).examined.method))
+}
+
+// The method's entry is then pending again, if its notebook is still there.
+fn withdraw(captain: Staff<Text>, request: Request, id: Str) -> Response {
+  database.write(request, captain, (state, _) => {
+    _ = error.found(state.library.get(id))
+    state.library.remove(id)
+    http.empty(204)
+  })
 }

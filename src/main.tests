@@ -254,6 +254,60 @@ test "a member sees why an entry was rejected, and the captain can still accept 
   })
 }
 
+test "its owner or the captain deletes a notebook, which clears flags and spares the library" {
+  with_server(() => {
+    (ann, bo, captain) = (sign_up("ann"), sign_up("bo"), log_in_captain())
+    anns = upload(ann, "A | 4 | x14\n{plain_bob}").text_at("id")
+    bos = upload(bo, "B | 4 | 14x").text_at("id")
+    _ = accept(captain, anns, 2)
+
+    expect bo.delete("/notebooks/{anns}").status() == 403
+    expect ann.delete("/notebooks/{anns}").status() == 204
+    expect ann.get("/notebooks/{anns}/entries/1").status() == 404
+    expect names_in(captain.get("/review?only=clean")) == "B"
+    expect names_in(bo.get("/library")) == "Plain Bob"
+
+    expect captain.delete("/notebooks/{bos}").status() == 204
+    expect bo.delete("/notebooks/{bos}").status() == 404
+  })
+}
+
+test "the captain withdraws a method, to accept its duplicate instead" {
+  with_server(() => {
+    (ann, captain) = (sign_up("ann"), log_in_captain())
+    notebook = upload(ann, "A | 4 | x14\nB | 4 | 14x").text_at("id")
+    method = accept(captain, notebook, 1).text_at("id")
+    expect ann.delete("/library/{method}").status() == 403
+    expect captain.delete("/library/{method}").status() == 204
+    expect captain.delete("/library/{method}").status() == 404
+
+    expect accept(captain, notebook, 2).status() == 201
+    expect names_in(ann.get("/library")) == "B" and names_in(captain.get("/review")) == "A"
+  })
+}
+
+test "an entry that's accepted as its notebook is deleted is in the library if the reply says so" {
+  with_server(() => {
+    (ann, captain) = (sign_up("ann"), log_in_captain())
+    id = upload(ann, plain_bob).text_at("id")
+    statuses = simulate(only: [], () => tasks.map_index(2, i => {
+      (if i == 0 { accept(captain, id, 1) } else { ann.delete("/notebooks/{id}") }).status()
+    }))
+
+    expect (statuses, names_in(ann.get("/library"))) is ([201, 204], "Plain Bob") | ([404, 204], "")
+  })
+}
+
+test "a member's 101st notebook is refused, until they delete one" {
+  with_server(() => {
+    ann = sign_up("ann")
+    ids = List.filled_by(100, _ => upload(ann, "smudge").text_at("id"))
+    expect upload(ann, "smudge").status() == 409
+    expect ann.delete("/notebooks/{ids[0]}").status() == 204
+    expect upload(ann, "smudge").status() == 201
+  })
+}
+
 fn upload_once(member: TestClient, i: Int) -> Reply {
   upload(member.with_header("idempotency-key", "key-{i}"), "{plain_bob}\nsmudge")
 }
@@ -306,6 +360,14 @@ test "guessing the code is cut short" {
   })
 }
 
+test "logging out ends a session" {
+  with_server(() => {
+    ann = sign_up("ann")
+    expect ann.post("/logout", "").status() == 204
+    expect ann.get("/library").status() == 401
+  })
+}
+
 test "an old session needs the password to delete the account" {
   with_server(() => {
     ann = sign_up("ann")
@@ -316,17 +378,30 @@ test "an old session needs the password to delete the account" {
 }
 
 fn set_up_member(name: Str) -> Customer {
-  (member, spare) = (sign_up(name), log_in(name))
-  captain = log_in_captain()
-  text = "{plain_bob}\n{name} | 4 | x14\n{name} | 4 | 14x\nSlip | 6 | x16.16\nsmudge"
+  (member, captain) = (sign_up(name), log_in_captain())
+
+  // The library takes a method only once, so each member's first has its own number of bells.
+  own = "{name} | {name.size} | 12.1"
+  text = "{own}\n{name} | 4 | x14\n{name} | 4 | 14x\nSlip | 6 | x16.16\nsmudge"
   notebook = upload(member, text).text_at("id")
   _ = accept(captain, notebook, 1)
   _ = reject(captain, notebook, 3)
   Customer {
     people: [member],
     staff: [captain],
-    leavers: [(spare, spare.new_request("POST", "/logout", ""))],
+    refused: [
+      (member, "GET /review"),
+      (member, "POST /notebooks/:id/entries/*"),
+      (member, "DELETE /library/:id"),
+    ],
   }
+}
+
+// The tower shares its notebooks, so this looks at what members, strangers and forged tokens can
+// do.
+test "each route turns away whoever may not use it" {
+  set_time_limit(5m)
+  access_test.run(with_server, set_up_member, [:shared("/*")])
 }
 
 // This sends thousands of generated requests, and fails if one breaks a rule in state.stet, causes

@@ -3,7 +3,7 @@ import error
 import server/http { Created, Reply, Request, Response, SignedIn }
 import server/verbs { Verbs }
 import ./lines
-import ./state { database, Entry, Notebook, Title }
+import ./state { captain_role, database, Entry, Notebook, Title }
 import ./views { EntryView, NotebookView, Page, Paging, RowsView }
 
 const max_notebook_bytes = 128 << 10
@@ -13,6 +13,7 @@ pub fn add_routes(edit router: http.Router<Text>) {
     group.write("POST /notebooks", upload)
   })
 
+  router.write("DELETE /notebooks/:id", delete)
   router.read("GET /notebooks", list)
   router.read("GET /notebooks/:id", show)
   router.read("GET /notebooks/:id/entries", list_entries)
@@ -34,6 +35,18 @@ fn upload(caller: SignedIn<Text>, request: Request, query: Upload, body: http.Bo
     state.notebooks.insert(id, notebook)
     for (number, line) in found { state.entries.insert((id, number), Entry { line }) }
     Created(views.of_notebook(state, id, notebook)).respond()
+  })
+}
+
+fn delete(caller: SignedIn<Text>, request: Request, id: Str) -> Response {
+  database.write(request, caller, (state, tx) => {
+    notebook = error.found(state.notebooks.get(id))
+    if notebook.owner != tx.user_id and tx.role < captain_role {
+      fail error.forbidden("Only its owner or the captain can delete a notebook.")
+    }
+
+    state.remove_notebook(id)
+    http.empty(204)
   })
 }
 

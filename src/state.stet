@@ -115,8 +115,9 @@ pub State is saved_state.Stored {
     true_owner = notebooks.all_new_values(before.notebooks, it => it.owner, id => id == tx.user_id)
     tx.guard_rule("a notebook belongs to the member who uploaded it", true_owner)
 
-    only_owner = notebooks.all_old_rows(before.notebooks, it => it.owner == tx.user_id)
-    tx.guard_rule("only its owner can change a notebook", only_owner)
+    only_owner =
+      notebooks.all_old_rows(before.notebooks, it => is_captain or it.owner == tx.user_id)
+    tx.guard_rule("only its owner or the captain can change a notebook", only_owner)
 
     // So a notebook is saved whole, removed whole, and keeps the lines that were uploaded.
     with_notebook = entries.all_changes(before.entries, ((id, _), old_entry, new_entry) => {

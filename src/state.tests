@@ -61,8 +61,8 @@ test "a notebook belongs to the member who uploaded it" {
   expect not is_allowed("bo", state => put_notebook(edit state, "ann", "n1"))
 }
 
-test "only its owner can change a notebook" {
-  expect is_allowed("ann", state => state.remove_notebook("n0"))
+test "only its owner or the captain can change a notebook" {
+  expect is_allowed(each("ann", "captain"), state => state.remove_notebook("n0"))
   expect not is_allowed("bo", state => state.remove_notebook("n0"))
   expect not is_allowed("bo", state => put_notebook(edit state, "bo", "n0"))
 }
