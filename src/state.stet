@@ -8,7 +8,11 @@ import ./course
 import ./cycles
 
 pub const captain_role = 1
-pub const max_notebooks_per_member = 100
+
+const max_notebooks_per_member = 100
+
+// All of a member's entries are removed in one change when they leave, so this keeps that short.
+const max_entries_per_member = 10_000
 
 pub type Title = Text where 1 <= it.char_count() <= 200
 
@@ -64,6 +68,12 @@ pub fn State.status(self, key: EntryKey, entry: Entry) -> Status {
   }
 
   if entry.rejection is none { :pending } else { :rejected }
+}
+
+fn State.is_within_quota(self, owner: Str) -> Bool {
+  ids = @notebooks.all_with_key(it => it.owner, owner).keys()
+  ids.size <= max_notebooks_per_member
+    and ids.sum(id => @entries.count_under(id)) <= max_entries_per_member
 }
 
 pub fn State.remove_notebook(edit self, id: Str) {
@@ -137,13 +147,13 @@ pub State is saved_state.Stored {
     within_quota = notebooks.all_new_values(
       before.notebooks,
       it => it.owner,
-      owner => notebooks.count_by(it => it.owner, owner) <= max_notebooks_per_member,
+      owner => after.is_within_quota(owner),
     )
 
     tx.guard_rule(
       "a member's notebooks are within their quota",
       within_quota,
-      message: "You have too many notebooks. Delete one first.",
+      message: "You would have over 100 notebooks or 10,000 entries. Delete a notebook first.",
     )
   }
 }

@@ -80,6 +80,18 @@ test "a member has at most 100 notebooks" {
   expect not is_allowed("ann", state => for i in 1..101 { put_notebook(edit state, "ann", "n{i}") })
 }
 
+test "a member has at most 10,000 entries" {
+  smudge = entry("smudge")
+  for total in [10_000, 10_001] {
+    is_saved = is_allowed("ann", state => {
+      put_notebook(edit state, "ann", "n1")
+      for line in 2..total { state.entries.put(("n1", line), smudge) }
+    })
+
+    expect is_saved == (total == 10_000)
+  }
+}
+
 test "a removed member's notebooks are deleted, and nobody else's are" {
   var state = State {}, tx = saved_state.fake_tx("ann", Moment.epoch())
   for owner in ["ann", "bo"] { put_notebook(edit state, owner, owner) }
