@@ -17,3 +17,26 @@
    and methods with different cycles never are.
 5. Only the captain decides what's in the library, and it never holds a method twice.
 6. An upload is saved whole or not at all, and only its owner or the captain can remove it.
+
+## Other rules
+- The starting order in the middle of a repetition is a repeated row, and not the end.
+- A cycle that's written out several times is a duplicate of the same cycle written once.
+- A method rung backward or mirrored front to back isn't a duplicate unless that's also a rotation.
+  Nor are the same steps on another number of bells.
+- Faulty and rejected entries are flagged as duplicates too, and so is the earlier of two. A line
+  that can't be read has no steps to compare.
+- `same_as_entries` names at most the ten earliest.
+- Names play no part in finding duplicates, and two methods in the library may share one.
+- A step's positions have to be in rising order, and an inner position can't be left out. `x` on an
+  odd number of bells is a fault.
+- Rows are numbered from 0, which is the starting order.
+- A method that doesn't come round within 100,000 changes is `too_long`, and can't be accepted. Its
+  rows are shown that far, with `is_complete` false.
+- An entry can't be edited. To correct one, upload it again.
+- The captain may accept an entry that they rejected. A withdrawn method's entry is pending again.
+- An upload gets 413 if it's over 128 KiB, and 422 if it has no entries, over 1,000 entries, an entry
+  of over 2,000 bytes or over 2,000,000 changes in all. Nothing of it is then saved.
+- A title has at most 200 characters, and a rejection's reason 1,000.
+- A member may keep 100 notebooks and 10,000 entries. An upload past that gets 409.
+- One address may try to join 60 times an hour.
+- Ten minutes after logging in, deleting the account takes its `password`.
