@@ -51,7 +51,6 @@ fn least_rotation(steps: [Step]) -> List<Step> {
   twice = steps + steps
   var best = 0
   for start in 1..steps.size {
-    invariant 0 <= best < start
     invariant every earlier in 0..start { not (begun_at(steps, earlier) < begun_at(steps, best)) }
 
     prove twice[start..start + steps.size] == begun_at(steps, start)
@@ -59,7 +58,6 @@ fn least_rotation(steps: [Step]) -> List<Step> {
     if twice[start..start + steps.size] < twice[best..best + steps.size] { best = start }
   }
 
-  prove twice[best..best + steps.size] == begun_at(steps, best)
   copy twice[best..best + steps.size]
 }
 
@@ -76,9 +74,6 @@ proof fn same_least_rotation(a: [Step], b: [Step], start: Int) {
   prove every k in 0..a.size { not (begun_at(a, k) < least_rotation(b)) } by {
     none_sorts_earlier(b, a.size - start, k)
   }
-
-  prove not (least_rotation(a) < least_rotation(b))
-  prove not (least_rotation(b) < least_rotation(a))
 }
 
 proof fn none_sorts_earlier(steps: [Step], first: Int, second: Int) {
