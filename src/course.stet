@@ -1,5 +1,5 @@
 // Expands a method into its rows, which ringers call its plain course.
-import ./methods { Method, partner, ring, rounds, Row }
+import ./methods { is_change, Method, ring, rounds, Row }
 
 // The longest course that's expanded. Ringing every order of eight bells takes 40,320 changes.
 pub const max_changes = 100_000
@@ -14,11 +14,7 @@ pub data Repeat { first: Int, again: Int }
 pub spec fn follows(method: Method, change: Int, before: [u8], after: [u8]) -> Bool {
   change >= 0
     and before.size == method.bells
-    and after.size == method.bells
-    and every position in 0..method.bells {
-      after[position]
-        == before[partner(method.steps[change % method.steps.size], method.bells, position)]
-    }
+    and is_change(method.steps[change % method.steps.size], before, after)
 }
 
 // The rows begin in the starting order and follow the method's steps. The starting order isn't back

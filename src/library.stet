@@ -2,8 +2,9 @@
 import error
 import server/http { Request, Response, SignedIn, Staff }
 import server/verbs { Verbs }
-import ./state { database }
+import ./state { database, State }
 import ./views { AcceptedView, Page, Paging, RowsView }
+import ./course
 
 pub fn add_routes(edit router: http.Router<Text>) {
   router.read("GET /library", list)
@@ -25,7 +26,21 @@ fn show(_: SignedIn<Text>, request: Request, id: Str) -> AcceptedView {
 }
 
 fn show_rows(_: SignedIn<Text>, request: Request, id: Str) -> RowsView {
-  database.read(request, state => views.of_rows(error.found(state.library.get(id)).examined.method))
+  claim if succeeds {
+    any rows_of(_, key) returned view { key == id and view == result }
+  }
+
+  database.read(request, state => rows_of(state, id))
+}
+
+fn rows_of(state: State, id: Str) -> RowsView {
+  claim if state.library.row(id) is some(accepted) {
+    succeeds and views.shows_course(result, course.expand(accepted.examined.method))
+  } else {
+    fails
+  }
+
+  views.of_rows(error.found(state.library.get(id)).examined.method)
 }
 
 // The method's entry is then pending again, if its notebook is still there.

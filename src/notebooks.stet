@@ -3,8 +3,9 @@ import error
 import server/http { Created, Reply, Request, Response, SignedIn }
 import server/verbs { Verbs }
 import ./lines
-import ./state { captain_role, database, Entry, Notebook, Title }
+import ./state { captain_role, database, Entry, EntryKey, Notebook, State, Title }
 import ./views { EntryView, NotebookView, Page, Paging, RowsView }
+import ./course
 
 const max_notebook_bytes = 128 << 10
 
@@ -85,11 +86,23 @@ fn show_entry(_: SignedIn<Text>, request: Request, id: Str, line: Int) -> EntryV
 }
 
 fn show_rows(_: SignedIn<Text>, request: Request, id: Str, line: Int) -> RowsView {
-  database.read(request, state => {
-    entry = error.found(state.entries.get((id, line)))
-    examined = entry.line.examined()
-      else fail error.conflict("The entry can't be read, so it has no rows.", code: "unreadable")
+  claim if succeeds {
+    any rows_of(_, key) returned view { key == (id, line) and view == result }
+  }
 
-    views.of_rows(examined.method)
-  })
+  database.read(request, state => rows_of(state, (id, line)))
+}
+
+fn rows_of(state: State, key: EntryKey) -> RowsView {
+  claim if state.entries.row(key) is some(entry) and entry.line.reading is :method(examined) {
+    succeeds and views.shows_course(result, course.expand(examined.method))
+  } else {
+    fails
+  }
+
+  entry = error.found(state.entries.get(key))
+  examined = entry.line.examined()
+    else fail error.conflict("The entry can't be read, so it has no rows.", code: "unreadable")
+
+  views.of_rows(examined.method)
 }

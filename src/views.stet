@@ -123,8 +123,16 @@ pub fn of_accepted(accepted: Accepted) -> AcceptedView {
 
 pub data RowsView is Json { rows: List<Text>, is_complete: Bool }
 
+pub spec fn shows_course(view: RowsView, rung: course.Course) -> Bool {
+  view.is_complete == rung.is_complete
+    and view.rows.size == rung.rows.size
+    and every i in 0..rung.rows.size { methods.spells(view.rows[i], rung.rows[i]) }
+}
+
 // Rows aren't saved, since they're far larger than a method and quick to work out again.
 pub fn of_rows(method: Method) -> RowsView {
+  claim shows_course(result, course.expand(method))
+
   rung = course.expand(method)
   RowsView { rows: rung.rows.map(row => methods.row_text(row)), is_complete: rung.is_complete }
 }
