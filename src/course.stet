@@ -68,17 +68,24 @@ pub fn expand(method: Method) -> Course {
   Course { rows, is_complete: false }
 }
 
+// No two of the first `count` rows are the same.
+pub spec fn all_differ(rows: [Row], count: Int) -> Bool {
+  count <= rows.size and every j in 0..count {
+    every i in 0..j { rows[i] != rows[j] }
+  }
+}
+
+// The two rows are the same, the later isn't the final return, and no row is repeated before it.
+pub spec fn is_earliest_repeat(rows: [Row], repeat: Repeat) -> Bool {
+  0 <= repeat.first < repeat.again < rows.size - 1
+    and rows[repeat.first] == rows[repeat.again]
+    and all_differ(rows, repeat.again)
+}
+
 // Returns the earliest row that was rung before, leaving out the final return to the start.
 pub fn first_repeat(rows: [Row]) -> Repeat? {
-  claim if result is none {
-    every j in 0..rows.size - 1 {
-      every i in 0..j { rows[i] != rows[j] }
-    }
-  }
-
-  claim if result is some(repeat) {
-    0 <= repeat.first < repeat.again < rows.size - 1 and rows[repeat.first] == rows[repeat.again]
-  }
+  claim if result is none { all_differ(rows, rows.size - 1) }
+  claim if result is some(repeat) { is_earliest_repeat(rows, repeat) }
 
   var seen = Map<Row, Int>()
   for again in 0..rows.size - 1 {

@@ -43,3 +43,8 @@ test "the last of 33 bells can swap" {
   rows = written(Method { bells: 33, steps: [1 << 31] })
   expect rows.split(' ').get(1) == "1234567890ETABCDFGHJKLMNPQRSUVWZY"
 }
+
+test "of several repeats, the one that's rung first is named" {
+  method = Method { bells: 4, steps: [cross, stay_14, stay_14, cross, stay_12] }
+  expect repeat_in(method) == Repeat { first: 1, again: 3 }  // Row 4 repeats row 0 too.
+}

@@ -70,6 +70,35 @@ test "an upload's entries are listed with their faults, and survive a crash" {
   })
 }
 
+test "each fault is sent with its code, its message and the number of changes" {
+  with_server(() => {
+    ann = sign_up("ann")
+    faults = [
+      ("Bob x16", "bad_line", "An entry is written as: name | bells | notation."),
+      (" | 6 | x16", "bad_line", "The method has no name."),
+      ("A | 1 | x", "bad_line", "The bells have to be a number from 2 to 33"),
+      ("A | 6 | x,", "bad_notation", "The notation, or a part of it beside a comma, has no steps."),
+      ("A | 6 | x?", "bad_notation", `"?" isn't a symbol`),
+      ("A | 6 | x17", "bad_notation", `The step "17" names a position beyond the last bell.`),
+      ("A | 6 | x61", "bad_notation", `The positions in the step "61" aren't in rising order.`),
+      ("A | 6 | x13", "bad_notation", `The step "13" leaves a bell with no neighbor`),
+      ("A | 4 | x.x.14", "repeats_row", "Row 2 repeats row 0."),
+      (lines.endless, "too_long", "The method doesn't come round within 100,000 changes."),
+    ]
+
+    id = upload(ann, faults.map(fault => fault.0).join("\n")).text_at("id")
+    listed = ann.get("/notebooks/{id}/entries")
+    for i, (_, code, message) in faults {
+      expect listed.text_at("items.{i}.fault.code") == code
+      expect listed.text_at("items.{i}.fault.message").starts_with(message)
+    }
+
+    expect listed.json_at("items.7.method") == "null"
+    expect listed.json_at("items.8.method") == `{"bells":4,"notation":"xx14","steps":3,"changes":6}`
+    expect listed.json_at("items.9.method.changes") == "null"
+  })
+}
+
 test "entries come in pages, in the order of their lines" {
   with_server(() => {
     ann = sign_up("ann")

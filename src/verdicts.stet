@@ -1,6 +1,6 @@
 // Decides whether a method is fit for the library.
 import server/store
-import ./course { comes_round, expand, Repeat }
+import ./course { all_differ, comes_round, expand, is_earliest_repeat, Repeat }
 import ./cycles
 import ./methods { Method }
 
@@ -18,15 +18,20 @@ pub Examined is store.Row
 
 // The method comes back to the start, and rings no row twice before that.
 pub spec fn is_sound(method: Method, rows: [methods.Row]) -> Bool {
-  comes_round(method, rows) and every j in 0..rows.size - 1 {
-    every i in 0..j { rows[i] != rows[j] }
-  }
+  comes_round(method, rows) and all_differ(rows, rows.size - 1)
+}
+
+// All that's recorded about the method is true of it, given that these are its rows.
+pub spec fn describes(examined: Examined, rows: [methods.Row]) -> Bool {
+  examined.changes == rows.size - 1
+    and (examined.verdict is :sound) == is_sound(examined.method, rows)
+    and (examined.verdict is :too_long) == not comes_round(examined.method, rows)
+    and if examined.verdict is :repeats(repeat) { is_earliest_repeat(rows, repeat) }
 }
 
 pub fn examine(method: Method) -> Examined {
   claim result.method == method and result.fingerprint == cycles.fingerprint(method)
-  claim (result.verdict is :sound) == is_sound(method, expand(method).rows)
-  claim (result.verdict is :too_long) == not comes_round(method, expand(method).rows)
+  claim describes(result, expand(method).rows)
 
   rung = expand(method)
   verdict: Verdict = if not rung.is_complete {
