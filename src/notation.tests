@@ -91,6 +91,19 @@ test "on six bells, a step keeps the positions that it names, and no inner one b
   }
 }
 
+test "on any number of bells, one written position keeps only itself and an odd bell at an end" {
+  for bells in 2..=33 {
+    for place in 0..bells {
+      written = "1234567890etabcdfghjklmnpqrsuvwyz"[place..place + 1]
+      row = methods.ring(methods.rounds(bells), read(written, bells).steps[0], bells)
+      for i in 0..bells {
+        is_odd_end = (i == 0 and place % 2 == 1) or (i == bells - 1 and (i - place) % 2 == 1)
+        expect (row[i] == i) == (i == place or is_odd_end)
+      }
+    }
+  }
+}
+
 test "any text is read or refused without a panic" (text: Text, bells: Bells) {
   _ = read(text, bells) catch _ { return }
 }
