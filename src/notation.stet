@@ -1,5 +1,9 @@
 // Reads and writes place notation, in which each step names the positions that stay put. README.md
 // lists the ways of writing it.
+import ./grammar {
+  all_stand_for, ends_follow_from_places, is_cross, is_in_order, is_named, is_place, keeps_places,
+  part_in_full, place_of, steps_in, written_out,
+}
 import ./methods { Bells, fits, has_pair_at, Method, partner, stays_put, Step, symbols }
 
 pub type Mistake =
@@ -21,78 +25,93 @@ pub fn Mistake.message(self) -> Text {
 }
 
 pub fn read(notation: Str, bells: Bells) -> Method {
-  parts = notation.split(',').map(part => part.trim())
+  claim if succeeds {
+    result.bells == bells and all_stand_for(written_out(parts_of(notation)), result.steps, bells)
+  }
+
+  parts = parts_of(notation)
 
   // A comma mirrors the parts on both sides of it, unless the writer marks which to mirror.
   mirrors_all = parts.size > 1 and not parts.any(part => mark_of(part) is not none)
 
   var steps = List<Step>()
-  for part in parts {
-    mark = mark_of(part)
-    listed = read_steps(if mark is none { part } else { part[1..] }, bells)
-    if listed.is_empty() { fail Mistake.no_steps }
-    steps.extend(listed)
-    if mirrors_all or mark == :mirrored { steps.extend(listed[..listed.size - 1].reversed()) }
+  for at, part in parts {
+    invariant all_stand_for(
+      parts[..at].flat_map(each => part_in_full(each, mirrors_all)),
+      steps,
+      bells,
+    )
+
+    steps.append(read_part(part, mirrors_all, bells))
   }
 
   Method { bells, steps }
 }
 
-type Mark = mirrored | as_written
-
-fn mark_of(part: Str) -> Mark? {
-  if part.starts_with("&") { :mirrored } else if part.starts_with("+") { :as_written } else { none }
+fn parts_of(notation: Str) -> List<List<Char>> {
+  notation.split(',').map(part => part.trim().char_list())
 }
 
-fn read_steps(part: Str, bells: Bells) -> List<Step> {
+fn read_part(part: [Char], mirrors_all: Bool, bells: Bells) -> List<Step> {
+  claim if succeeds {
+    all_stand_for(part_in_full(part, mirrors_all), result, bells)
+  }
+
+  mark = mark_of(part)
+  listed = read_steps(if mark is none { part } else { part[1..] }, bells)
+  if listed.is_empty() { fail Mistake.no_steps }
+  if mirrors_all or mark == :mirrored {
+    listed + listed[..listed.size - 1].reversed()
+  } else {
+    listed
+  }
+}
+
+type Mark = mirrored | as_written
+
+fn mark_of(part: [Char]) -> Mark? {
+  match try part.first() {
+    '&' => :mirrored
+    '+' => :as_written
+    else => none
+  }
+}
+
+fn read_steps(part: [Char], bells: Bells) -> List<Step> {
+  claim if succeeds { all_stand_for(steps_in(part), result, bells) }
+
+  text = part + ['.']
   var steps = List<Step>(), places = List<Char>()
-  for symbol in (part + ".").chars {
-    is_cross = symbol is 'x' | 'X' | '×' | '-' | '–' | '—'
-    if not (is_cross or symbol == '.' or symbol.is_space()) {
+  spec var done: [[Char]] = []
+  for at, symbol in text {
+    invariant all_stand_for(done, steps, bells)
+    invariant steps_in(text[..at]) == if places.is_empty() { done } else { done + [places] }
+    invariant places.is_empty() == (at == 0 or not is_place(text[at - 1]))
+    invariant every place in places { is_place(place) }
+
+    prove text[..at + 1][..at] == text[..at]
+    swaps_all = symbol is 'x' | 'X' | '×' | '-' | '–' | '—'
+    prove swaps_all == is_cross(symbol)
+    if not (swaps_all or symbol == '.' or symbol.is_space()) {
       places.push(symbol)
       continue
     }
 
-    if not places.is_empty() { steps.push(read_places(places, bells)) }
+    if not places.is_empty() {
+      steps.push(read_places(places, bells))
+      spec done = done + [places]
+    }
+
     places.clear()
-    if is_cross {
+    if swaps_all {
       steps.push(
         step_keeping(List.filled(bells, false), bells) else fail Mistake.unpaired("{symbol}")
       )
+      spec done = done + [[symbol]]
     }
   }
 
   steps
-}
-
-// The position that a symbol stands for, as README.md gives it, or -1 if it isn't one.
-spec fn place_of(symbol: Char) -> Int {
-  code = Int(symbol)
-  capital = if symbol is 'a'..='z' { code - 32 } else { code }
-  "1234567890ETABCDFGHJKLMNPQRSUVWYZ".bytes.find_where(known => known == capital) else -1
-}
-
-spec fn is_named(written: [Char], position: Int) -> Bool {
-  any i in 0..written.size { place_of(written[i]) == position }
-}
-
-// The written positions stay put, and no others do but perhaps the first and the last.
-spec fn keeps_places(step: Step, bells: Bells, written: [Char]) -> Bool {
-  fits(step, bells) and every position in 0..bells {
-    if is_named(written, position) {
-      stays_put(step, position)
-    } else {
-      position == 0 or position == bells - 1 or not stays_put(step, position)
-    }
-  }
-}
-
-// Each symbol names one of the positions, and a later symbol names a later position.
-spec fn is_in_order(written: [Char], bells: Bells) -> Bool {
-  every j in 0..written.size {
-    0 <= place_of(written[j]) < bells
-      and (j == 0 or place_of(written[j - 1]) < place_of(written[j]))
-  }
 }
 
 // Reads a step that names at least one position.
@@ -137,39 +156,6 @@ fn read_places(written: [Char], bells: Bells) -> Step {
   }
 
   step_keeping(stays, bells) else fail Mistake.unpaired(Text.from_chars(written))
-}
-
-proof fn ends_follow_from_places(step: Step, bells: Bells, written: [Char]) {
-  require written.size > 0, is_in_order(written, bells), keeps_places(step, bells, written)
-
-  spec first = place_of(written[0])
-  spec last = place_of(written[written.size - 1])
-  claim stays_put(step, 0) == (first == 0 or first % 2 == 1)
-  claim stays_put(step, bells - 1) == (last == bells - 1 or (bells - 1 - last) % 2 == 1)
-
-  prove every j in 0..written.size { first <= place_of(written[j]) <= last }
-  prove stays_put(step, first) and stays_put(step, last)
-  prove not has_pair_at(step, bells - 1)
-  if first > 0 {
-    pairs_fill(step, if stays_put(step, 0) { 1 } else { 0 }, first)
-  }
-
-  if last < bells - 1 {
-    pairs_fill(step, last + 1, if stays_put(step, bells - 1) { bells - 1 } else { bells })
-  }
-}
-
-// Between two positions that no pair straddles, the bells that all move are even in number.
-proof fn pairs_fill(step: Step, from: Int, to: Int) {
-  require 0 <= from <= to <= 33, not has_pair_at(step, from - 1), not has_pair_at(step, to - 1)
-  require every position in from..to { not stays_put(step, position) }
-  claim (to - from) % 2 == 0
-  decreases to - from
-
-  if from < to {
-    prove has_pair_at(step, from) and not has_pair_at(step, from + 1)
-    pairs_fill(step, from + 2, to)
-  }
 }
 
 fn position_of(symbol: Char) -> Int {
