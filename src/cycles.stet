@@ -1,24 +1,68 @@
 // Finds what duplicates have in common: their cycle of steps, wherever it was begun and however
 // many times it was written out.
+part proofs/cycles
+
 import codec
 import sha256
 import ./methods { Method, Step }
 
 // Two methods are duplicates if they have the same fingerprint. Fingerprints are saved, so a change
 // to how they're made would hide the duplicates of every saved entry.
-pub fn fingerprint(method: Method) -> Text { hash_cycle(method.bells, cycle_of(method.steps)) }
+pub fn fingerprint(method: Method) -> Text { codec.hex(sha256.sha256(hashed_bytes(method))) }
+
+// Begun at the right step, the method is this cycle, written out once or several times.
+pub spec fn has_cycle(method: Method, cycle: [Step]) -> Bool {
+  any start in 0..method.steps.size { is_repetition(begun_at(method.steps, start), cycle) }
+}
 
 pub proof fn start_is_ignored(a: Method, b: Method, start: Int) {
   require a.bells == b.bells, 0 <= start < a.steps.size, b.steps == begun_at(a.steps, start)
   claim fingerprint(a) == fingerprint(b)
 
-  same_least_rotation(a.steps, b.steps, start)
+  least_from_any_start(a.steps, start)
+  prove least_rotation(a.steps) == least_rotation(b.steps)
 }
 
-fn hash_cycle(bells: methods.Bells, cycle: [Step]) -> Text {
+// So all the methods that have this cycle share one fingerprint.
+pub proof fn writing_out_is_ignored(method: Method, once: Method) {
+  require method.bells == once.bells, has_cycle(method, once.steps)
+  claim fingerprint(method) == fingerprint(once)
+
+  reduces_like_its_cycle(method, once.steps)
+}
+
+// Methods with different cycles could only share a fingerprint by a collision in SHA-256.
+pub proof fn same_fingerprint_same_cycle(a: Method, b: Method) {
+  require fingerprint(a) == fingerprint(b)
+  claim (a.bells == b.bells
+      and any cycle: List<Step> { has_cycle(a, cycle) and has_cycle(b, cycle) })
+    or (hashed_bytes(a) != hashed_bytes(b)
+      and sha256.sha256(hashed_bytes(a)) == sha256.sha256(hashed_bytes(b)))
+
+  prove codec.hex_decoded(fingerprint(a)) == codec.hex_decoded(fingerprint(b))
+  prove sha256.sha256(hashed_bytes(a))[..] == sha256.sha256(hashed_bytes(b))[..]
+
+  if hashed_bytes(a) == hashed_bytes(b) {
+    prove cycle_of(a.steps) == cycle_of(b.steps)
+    prove has_cycle(a, cycle_of(a.steps)) and has_cycle(b, cycle_of(a.steps))
+  }
+}
+
+fn hashed_bytes(method: Method) -> List<u8> { encode(method.bells, cycle_of(method.steps)) }
+
+fn encode(bells: methods.Bells, cycle: [Step]) -> List<u8> {
+  claim result.size == 1 + 4 * cycle.size and result[0] == bells
+  claim every i in 0..cycle.size { big_endian(result[1 + 4 * i..5 + 4 * i]) == cycle[i] }
+
   var bytes: List<u8> = [u8(bells)]
-  for step in cycle { bytes.put_be32(step) }
-  codec.hex(sha256.sha256(bytes))
+  for at, step in cycle {
+    invariant bytes.size == 1 + 4 * at and bytes[0] == bells
+    invariant every i in 0..at { big_endian(bytes[1 + 4 * i..5 + 4 * i]) == cycle[i] }
+
+    bytes.put_be32(step)
+  }
+
+  bytes
 }
 
 fn cycle_of(steps: [Step]) -> List<Step> {
@@ -35,18 +79,23 @@ pub spec fn begun_at(steps: [Step], start: Int) -> [Step] {
   if 0 <= start <= steps.size { steps[start..] + steps[..start] } else { steps }
 }
 
-spec fn is_repetition(steps: [Step], unit: [Step]) -> Bool {
+// The steps are the unit, written out once or several times.
+pub spec fn is_repetition(steps: [Step], unit: [Step]) -> Bool {
   0 < unit.size <= steps.size
     and steps.size % unit.size == 0
     and steps[..unit.size] == unit
     and steps[unit.size..] == steps[..steps.size - unit.size]
 }
 
+spec fn is_least_rotation(steps: [Step], least: [Step]) -> Bool {
+  (any start in 0..steps.size { least == begun_at(steps, start) })
+    and every start in 0..steps.size { not (begun_at(steps, start) < least) }
+}
+
 // Returns the steps begun at whichever one makes them sort first.
 fn least_rotation(steps: [Step]) -> List<Step> {
   require steps.size > 0
-  claim any start in 0..steps.size { result == begun_at(steps, start) }
-  claim every start in 0..steps.size { not (begun_at(steps, start) < result) }
+  claim is_least_rotation(steps, result)
 
   twice = steps + steps
   var best = 0
@@ -61,35 +110,19 @@ fn least_rotation(steps: [Step]) -> List<Step> {
   copy twice[best..best + steps.size]
 }
 
-proof fn same_least_rotation(a: [Step], b: [Step], start: Int) {
-  require 0 <= start < a.size, b == begun_at(a, start)
-  claim least_rotation(a) == least_rotation(b)
-
-  // Each list is a rotation of the other, so neither has a rotation that the other lacks.
-  prove a == begun_at(b, a.size - start)
-  prove every k in 0..a.size { not (begun_at(b, k) < least_rotation(a)) } by {
-    none_sorts_earlier(a, start, k)
-  }
-
-  prove every k in 0..a.size { not (begun_at(a, k) < least_rotation(b)) } by {
-    none_sorts_earlier(b, a.size - start, k)
-  }
-}
-
-proof fn none_sorts_earlier(steps: [Step], first: Int, second: Int) {
-  require 0 <= first <= steps.size, 0 <= second < steps.size
-  claim not (begun_at(begun_at(steps, first), second) < least_rotation(steps))
-
-  spec both = if first + second < steps.size { first + second } else { first + second - steps.size }
-  prove begun_at(begun_at(steps, first), second) == begun_at(steps, both)
-}
-
 // Returns the shortest list that gives `steps` when it's repeated.
 fn shortest_unit(steps: [Step]) -> List<Step> {
   require steps.size > 0
   claim is_repetition(steps, result)
+  claim every start in 1..result.size { begun_at(steps, start) != steps }
 
   for size in 1..steps.size {
+    invariant every start in 1..size { begun_at(steps, start) != steps }
+
+    prove if begun_at(steps, size) == steps { steps.size % size == 0 } by {
+      whole_turns(steps, size, steps.size)
+    }
+
     if steps.size % size == 0 and steps[size..] == steps[..steps.size - size] {
       return copy steps[..size]
     }

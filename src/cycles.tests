@@ -48,3 +48,37 @@ test "short methods have the same fingerprint exactly if they ring alike" {
     }
   }
 }
+
+type Few = Int where 0 <= it <= 3
+type Picks = List<Few> where 1 <= it.size <= 6
+
+// Both methods draw on the same four steps, so that they're often alike or nearly so.
+test "on any bells, methods have the same fingerprint exactly if they ring alike" (
+  bells: methods.Bells,
+  bits: [u32; 4],
+  first: Picks,
+  second: Picks,
+  start: u8,
+  copies: Few,
+) {
+  known = bits.map(each => notation.any_step(each, bells))
+  a = first.map(pick => known[pick])
+  repeated = List.filled_by(a.size * (copies + 1), i => a[(start + i) % a.size])
+  var altered = copy repeated
+  altered[start % altered.size] = known[second[0]]
+
+  own = fingerprint(Method { bells, steps: a })
+  expect fingerprint(Method { bells, steps: repeated }) == own
+  for b in [altered, second.map(pick => known[pick])] {
+    expect (fingerprint(Method { bells, steps: b }) == own) == ring_alike(a, b)
+  }
+
+  if bells < 33 {
+    expect fingerprint(Method { bells: bells + 1, steps: a }) != own
+  }
+}
+
+test "each of the 32 pairs that can swap has its own fingerprint" {
+  swapping = List.filled_by(32, pair => fingerprint(Method { bells: 33, steps: [1 << pair] }))
+  expect Set.of(swapping).size == 32
+}

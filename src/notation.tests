@@ -64,13 +64,14 @@ test "well-known methods have their well-known lengths and lead heads" {
   expect rung("x58x14.58x58.36.14x14.58x14x18,18", 8) == (224, "14263857")
 }
 
-test "any method reads back as it was written" (bells: Bells, first: u32, rest: List<u32>) {
-  steps = ([first] + rest).map(bits => {
-    within = u32(u64(bits) & ((u64(1) << (bells - 1)) - 1))
-    Step(within & ~(within >> 1))
-  })
+// Makes a step that fits these bells out of any bits.
+pub fn any_step(bits: u32, bells: Bells) -> Step {
+  within = u32(u64(bits) & ((u64(1) << (bells - 1)) - 1))
+  Step(within & ~(within >> 1))
+}
 
-  method = Method { bells, steps }
+test "any method reads back as it was written" (bells: Bells, first: u32, rest: List<u32>) {
+  method = Method { bells, steps: ([first] + rest).map(bits => any_step(bits, bells)) }
   expect read(write(method), bells) == method
 }
 
