@@ -55,18 +55,36 @@ fn reject(captain: Staff<Text>, request: Request, id: Str, line: Int, sent: Reje
 }
 
 fn accept(captain: Staff<Text>, request: Request, id: Str, line: Int) -> Response {
+  claim before add_to_library(_, key, _) { key == (id, line) }
+
   database.write(request, captain, (state, tx) => {
     Created(views.of_accepted(add_to_library(edit state, (id, line), tx.now))).respond()
   })
 }
 
 fn add_to_library(edit state: State, key: EntryKey, now: Moment) -> Accepted {
+  spec was = old state
+  claim succeeds
+    == (was.examined_at(key) is some(examined)
+      and examined.verdict is :sound
+      and was.library.row(examined.fingerprint) is none)
+
+  // What's added is this entry's own method, and the entry is no longer rejected.
+  claim if succeeds {
+    was.entries.row(key) is some(entry)
+      and entry.line.reading == :method(result.examined)
+      and result.name == entry.line.name
+      and result.source == key
+      and state.entries.row(key) == some(Entry { line: entry.line })
+      and state.entries.differs_only_at(was.entries, key)
+  }
+
   // It only adds a sound method that the library didn't have, and replaces nothing.
   claim if succeeds {
     result.examined.verdict is :sound
-      and (old state).library.row(result.examined.fingerprint) is none
+      and was.library.row(result.examined.fingerprint) is none
       and state.library.row(result.examined.fingerprint) == some(result)
-      and state.library.differs_only_at((old state).library, result.examined.fingerprint)
+      and state.library.differs_only_at(was.library, result.examined.fingerprint)
   }
 
   entry = error.found(state.entries.get(key))

@@ -62,6 +62,12 @@ pub State is store.Tables
 
 pub const database = saved_state.Database<State>.new()
 
+// What was found out about an entry's method, if there's such an entry and it could be read.
+pub spec fn State.examined_at(self, key: EntryKey) -> Examined? {
+  entry = try @entries.row(key)
+  if entry.line.reading is :method(examined) { examined } else { none }
+}
+
 pub fn State.status(self, key: EntryKey, entry: Entry) -> Status {
   if entry.line.examined() is some(examined) and @library.get(examined.fingerprint)?.source == key {
     return :accepted
