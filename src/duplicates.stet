@@ -4,21 +4,27 @@ import ./state { Accepted, Entry, EntryKey, State }
 
 const max_twins_shown = 10
 
-spec fn fingerprint_at(state: State, key: EntryKey) -> Text? {
-  entry = try state.entries.row(key)
-  if entry.line.reading is :method(examined) { examined.fingerprint } else { none }
+// These are two entries, and they have one fingerprint.
+pub spec fn are_twins(state: State, key: EntryKey, other: EntryKey) -> Bool {
+  other != key
+    and state.examined_at(key) is some(own)
+    and state.examined_at(other) is some(theirs)
+    and own.fingerprint == theirs.fingerprint
 }
 
-// Another entry has this fingerprint, or a method in the library that came from another entry.
-spec fn is_elsewhere(state: State, fingerprint: Text, key: EntryKey) -> Bool {
-  (state.library.row(fingerprint) is some(accepted) and accepted.source != key)
-    or any other: EntryKey {
-      other != key and fingerprint_at(state, other) == some(fingerprint)
-    }
+// The library's method with this entry's fingerprint, if it came from another entry.
+pub spec fn library_twin(state: State, key: EntryKey) -> Accepted? {
+  own = try state.examined_at(key)
+  accepted = try state.library.row(own.fingerprint)
+  if accepted.source != key { accepted } else { none }
+}
+
+pub spec fn has_twin(state: State, key: EntryKey) -> Bool {
+  library_twin(state, key) is not none or any other: EntryKey { are_twins(state, key, other) }
 }
 
 pub fn is_duplicate(state: State, key: EntryKey) -> Bool {
-  claim result == (fingerprint_at(state, key) is some(own) and is_elsewhere(state, own, key))
+  claim result == has_twin(state, key)
 
   entry = state.entries.get(key) else return false
   :method(examined) = entry.line.reading else return false
@@ -32,6 +38,8 @@ pub fn is_duplicate(state: State, key: EntryKey) -> Bool {
 
 // Returns the library's method with this entry's cycle of steps, unless it came from this entry.
 pub fn twin_in_library(state: State, key: EntryKey, entry: Entry) -> Accepted? {
+  claim if state.holds(key, entry) { result == library_twin(state, key) }
+
   :method(examined) = entry.line.reading else return none
   accepted = try state.library.get(examined.fingerprint)
   if accepted.source == key { none } else { accepted }
@@ -39,10 +47,38 @@ pub fn twin_in_library(state: State, key: EntryKey, entry: Entry) -> Accepted? {
 
 // Returns the first few of the other entries that have this one's cycle of steps.
 pub fn earliest_twins(state: State, key: EntryKey, entry: Entry) -> List<(EntryKey, Entry)> {
+  claim result.size <= 10
+  claim if state.holds(key, entry) {
+    every (other, twin) in result { are_twins(state, key, other) and state.holds(other, twin) }
+  }
+
+  claim if state.holds(key, entry) and result.size < 10 {
+    every other: EntryKey {
+      if are_twins(state, key, other) {
+        any twin in result { twin.0 == other }
+      }
+    }
+  }
+
   examined = entry.line.examined() else return []
-  alike = state.entries.all_with_key(it => it.fingerprint, examined.fingerprint)
-  var twins = alike.limit(max_twins_shown + 1).to_list()
-  twins.retain(((other, _)) => other != key)
-  twins.truncate(max_twins_shown)
+  var twins = List<(EntryKey, Entry)>()
+  for row in state.entries.all_with_key(it => it.fingerprint, examined.fingerprint) {
+    invariant twins.size < 10
+    invariant if state.holds(key, entry) {
+      every (other, twin) in twins { are_twins(state, key, other) and state.holds(other, twin) }
+    }
+
+    invariant if state.holds(key, entry) {
+      every other: EntryKey {
+        if are_twins(state, key, other) {
+          _rest.rows_left().has(other) or any twin in twins { twin.0 == other }
+        }
+      }
+    }
+
+    if row.key() != key { twins.push((row.key(), row.value())) }
+    if twins.size == max_twins_shown { break }
+  }
+
   twins
 }

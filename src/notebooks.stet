@@ -80,6 +80,8 @@ fn list_entries(_: SignedIn<Text>, request: Request, id: Str, paging: Paging) ->
 }
 
 fn show_entry(_: SignedIn<Text>, request: Request, id: Str, line: Int) -> EntryView {
+  claim before views.of_entry(state, key, entry) { key == (id, line) and state.holds(key, entry) }
+
   database.read(request, state => {
     views.of_entry(state, (id, line), error.found(state.entries.get((id, line))))
   })

@@ -16,6 +16,28 @@ pub fn add_routes(edit router: http.Router<Text>) {
 type Kind = faulty | duplicate | clean
 data Wanted is http.Query { only: Kind? }
 
+spec fn belongs_in_review(state: State, key: EntryKey, only: Kind?) -> Bool {
+  is_sound = state.examined_at(key)?.verdict == :sound
+  state.is_pending(key) and match only {
+    none => true
+    some(:faulty) => not is_sound
+    some(:duplicate) => duplicates.has_twin(state, key)
+    some(:clean) => is_sound and not duplicates.has_twin(state, key)
+  }
+}
+
+// Returns the entry as the review shows it, or none if the review leaves it out.
+fn for_review(state: State, key: EntryKey, entry: Entry, only: Kind?) -> EntryView? {
+  claim if state.holds(key, entry) { (result is not none) == belongs_in_review(state, key, only) }
+  claim if state.holds(key, entry) and result is some(view) {
+    (view.notebook, view.line) == key and view.is_true_in(state)
+  }
+
+  if state.status(key, entry) is not :pending { return none }
+  if only is some(kind) and not is_of_kind(state, key, entry, kind) { return none }
+  views.of_entry(state, key, entry)
+}
+
 fn is_of_kind(state: State, key: EntryKey, entry: Entry, kind: Kind) -> Bool {
   match kind {
     :faulty => not entry.line.is_sound()
@@ -30,12 +52,11 @@ fn list_pending(
   wanted: Wanted,
   paging: Paging,
 ) -> Page<EntryView> {
+  claim before for_review(_, _, _, only) { only == wanted.only }
+
   database.read(request, state => {
-    page = state.entries.all().page(paging.from, paging.limit, (key, entry) => {
-      if state.status(key, entry) is not :pending { return none }
-      if wanted.only is some(kind) and not is_of_kind(state, key, entry, kind) { return none }
-      views.of_entry(state, key, entry)
-    })
+    page = state.entries.all()
+      .page(paging.from, paging.limit, (key, entry) => for_review(state, key, entry, wanted.only))
 
     Page { items: page.items, next: page.next }
   })

@@ -62,13 +62,32 @@ pub State is store.Tables
 
 pub const database = saved_state.Database<State>.new()
 
+pub spec fn State.holds(self, key: EntryKey, entry: Entry) -> Bool {
+  @entries.row(key) == some(entry)
+}
+
 // What was found out about an entry's method, if there's such an entry and it could be read.
 pub spec fn State.examined_at(self, key: EntryKey) -> Examined? {
   entry = try @entries.row(key)
   if entry.line.reading is :method(examined) { examined } else { none }
 }
 
+// The library has a method that came from this entry.
+pub spec fn State.is_accepted(self, key: EntryKey) -> Bool {
+  @examined_at(key) is some(own)
+    and @library.row(own.fingerprint) is some(there)
+    and there.source == key
+}
+
+pub spec fn State.is_pending(self, key: EntryKey) -> Bool {
+  @entries.row(key) is some(entry) and entry.rejection is none and not @is_accepted(key)
+}
+
 pub fn State.status(self, key: EntryKey, entry: Entry) -> Status {
+  claim if @holds(key, entry) {
+    (result is :accepted) == @is_accepted(key) and (result is :pending) == @is_pending(key)
+  }
+
   if entry.line.examined() is some(examined) and @library.get(examined.fingerprint)?.source == key {
     return :accepted
   }

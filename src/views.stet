@@ -94,7 +94,25 @@ pub data EntryView {
 
 pub EntryView is Json { writes_null = true }
 
+// The view's status, fault and flags are true of the entry that it names. A duplicate's flag always
+// comes with something that it's a duplicate of.
+pub spec fn EntryView.is_true_in(self, state: State) -> Bool {
+  key: EntryKey = (@notebook, @line)
+  (@status is :accepted) == state.is_accepted(key)
+    and (@status is :pending) == state.is_pending(key)
+    and (@fault is none) == (state.examined_at(key)?.verdict == :sound)
+    and @is_duplicate == duplicates.has_twin(state, key)
+    and @is_duplicate == (@same_as_library is not none or @same_as_entries.size > 0)
+    and @same_as_library?.id == duplicates.library_twin(state, key)?.examined.fingerprint
+    and every twin in @same_as_entries {
+      duplicates.are_twins(state, key, (twin.notebook, twin.line))
+    }
+}
+
 pub fn of_entry(state: State, key: EntryKey, entry: Entry) -> EntryView {
+  claim (result.notebook, result.line) == key
+  claim if state.holds(key, entry) { result.is_true_in(state) }
+
   EntryView {
     notebook: key.0,
     line: key.1,
