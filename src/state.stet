@@ -132,13 +132,16 @@ pub State is saved_state.Stored {
 
     is_captain = tx.role >= captain_role
     only_captain = library.all_changes(before.library, (_, _, _) => is_captain)
-    tx.guard_rule("only the captain changes the library", only_captain)
+    kept_only_captain = tx.keeps_rule("only the captain changes the library", only_captain)
+    proved require kept_only_captain
 
     only_captain_rejects = entries.all_changes(before.entries, (_, old_entry, new_entry) => {
       is_captain or new_entry is none or new_entry?.rejection == old_entry?.rejection
     })
 
-    tx.guard_rule("only the captain rejects an entry, or takes that back", only_captain_rejects)
+    kept_only_captain_rejects =
+      tx.keeps_rule("only the captain rejects an entry, or takes that back", only_captain_rejects)
+    proved require kept_only_captain_rejects
 
     only_sound = library.all_changes(before.library, (id, _, new_row) => {
       accepted = new_row else return true
@@ -148,11 +151,14 @@ pub State is saved_state.Stored {
     tx.guard_rule("the library has only sound methods, each under its fingerprint", only_sound)
 
     true_owner = notebooks.all_new_values(before.notebooks, it => it.owner, id => id == tx.user_id)
-    tx.guard_rule("a notebook belongs to the member who uploaded it", true_owner)
+    kept_true_owner = tx.keeps_rule("a notebook belongs to the member who uploaded it", true_owner)
+    proved require kept_true_owner
 
     only_owner =
       notebooks.all_old_rows(before.notebooks, it => is_captain or it.owner == tx.user_id)
-    tx.guard_rule("only its owner or the captain can change a notebook", only_owner)
+    kept_only_owner =
+      tx.keeps_rule("only its owner or the captain can change a notebook", only_owner)
+    proved require kept_only_owner
 
     // So a notebook is saved whole, removed whole, and keeps the lines that were uploaded.
     with_notebook = entries.all_changes(before.entries, ((id, _), old_entry, new_entry) => {
@@ -167,7 +173,9 @@ pub State is saved_state.Stored {
       notebooks.has(id) or entries.count_under(id) == 0
     })
 
-    tx.guard_rule("entries come and go with their notebook", with_notebook and none_left)
+    kept_whole =
+      tx.keeps_rule("entries come and go with their notebook", with_notebook and none_left)
+    proved require kept_whole
 
     within_quota = notebooks.all_new_values(
       before.notebooks,
