@@ -21,6 +21,10 @@ pub fn Line.examined(self) -> read Examined? {
   if @reading is :method(examined) { examined } else { none }
 }
 
+pub spec fn Line.is_true(self) -> Bool {
+  if @reading is :method(examined) { examined.is_true() } else { true }
+}
+
 pub fn Line.is_sound(self) -> Bool { @examined()?.verdict == :sound }
 
 pub fn Misreading.message(self) -> Text {
@@ -32,9 +36,13 @@ pub fn Misreading.message(self) -> Text {
   }
 }
 
-// Returns each entry with its line's number. Fails with 422 if there are none, or too much to
-// import.
-pub fn read_notebook(text: Str) -> List<(Int, Line)> {
+// A notebook's entries, each with its line's number. The claim carries what's known of them into
+// the change that saves them.
+pub type Contents { pub readonly lines: List<(Int, Line)> }
+  claim every (_, line) in @lines { line.is_true() }
+
+// Fails with 422 if there are no entries, or too much to import.
+pub fn read_notebook(text: Str) -> Contents {
   var found = List<(Int, Line)>(), changes = 0
   for index, untrimmed in text.trim_prefix("\u{feff}").lines() {
     (number, written) = (index + 1, unicode.trim(untrimmed))
@@ -64,10 +72,12 @@ pub fn read_notebook(text: Str) -> List<(Int, Line)> {
     fail error.new(422, "The notebook has no entries.", code: "no_entries")
   }
 
-  found
+  Contents { lines: found }
 }
 
 pub fn read_line(written: Str) -> Line {
+  claim result.is_true()
+
   [name, bells, steps] = written.split('|').map(part => unicode.trim(part))
     else return Line { written, name: "", reading: :unreadable(:not_three_parts) }
 

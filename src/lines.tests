@@ -9,8 +9,9 @@ pub const endless = "Endless | 30 | 3THV.1478AJxxxxxxxxxxxxxxxxxxxx"
 test "entries keep their lines' numbers, and blank lines and comments are skipped" {
   found =
     read_notebook("\u{feff}# Tuesday\r\n\r\n Bob | 6 | x16x16x16,12\r\nsmudge\nHunt|minimus|x14")
-  expect found.map(((number, line)) => (number, line.name)) == [(3, "Bob"), (4, ""), (5, "Hunt")]
-  expect found.map(((_, line)) => line.examined()?.changes) == [60, none, 8]
+  expect found.lines.map(((number, line)) => (number, line.name))
+    == [(3, "Bob"), (4, ""), (5, "Hunt")]
+  expect found.lines.map(((_, line)) => line.examined()?.changes) == [60, none, 8]
 }
 
 test "each reason that a line can't be read is named" {
@@ -31,16 +32,16 @@ test "a method is sound, repeats a row or is too long" {
 test "a notebook is refused if it's empty or over a limit" {
   expect read_notebook("# nothing\n") fails error.Error { status: 422, .. }
 
-  expect read_notebook("a\n".repeat(1_000)).size == 1_000
+  expect read_notebook("a\n".repeat(1_000)).lines.size == 1_000
   expect read_notebook("a\n".repeat(1_001)) fails error.Error { status: 422, .. }
 
-  expect read_notebook("a".repeat(2_000)).size == 1
+  expect read_notebook("a".repeat(2_000)).lines.size == 1
   expect read_notebook("a".repeat(2_001)) fails error.Error { status: 422, .. }
 }
 
 test "a notebook is refused if its methods have over two million changes" {
   set_time_limit(120s)
   full = "{endless}\n".repeat(20)
-  expect read_notebook(full).size == 20
+  expect read_notebook(full).lines.size == 20
   expect read_notebook(full + "Hunt | 4 | x14") fails error.Error { status: 422, .. }
 }

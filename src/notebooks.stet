@@ -34,7 +34,7 @@ fn upload(caller: SignedIn<Text>, request: Request, query: Upload, body: http.Bo
     owner_name = error.found(tx.members.get(tx.user_id)).name
     notebook = Notebook { title: query.title, owner: tx.user_id, owner_name, uploaded_at: tx.now }
     state.notebooks.insert(id, notebook)
-    for (number, line) in found { state.entries.insert((id, number), Entry { line }) }
+    state.add_entries(id, found)
     Created(views.of_notebook(state, id, notebook)).respond()
   })
 }

@@ -101,6 +101,23 @@ fn State.is_within_quota(self, owner: Str) -> Bool {
     and ids.sum(id => @entries.count_under(id)) <= max_entries_per_member
 }
 
+pub fn State.add_entries(edit self, id: Str, contents: lines.Contents) {
+  claim if (old self).has_true_entries() { @has_true_entries() }
+
+  // Every line is saved, under its own number.
+  claim every (number, line) in contents.lines { @holds((id, number), Entry { line }) }
+
+  for done, (number, line) in contents.lines {
+    invariant if (old self).has_true_entries() { @has_true_entries() }
+    invariant every i in 0..done {
+      @holds((id, contents.lines[i].0), Entry { line: contents.lines[i].1 })
+    }
+
+    prove line.is_true()
+    @entries.insert((id, number), Entry { line })
+  }
+}
+
 pub fn State.remove_notebook(edit self, id: Str) {
   @notebooks.remove(id)
   _ = @entries.remove_range(:under(id))
@@ -118,10 +135,31 @@ fn belongs_in_library(id: Str, accepted: Accepted) -> Bool {
   spec method = accepted.examined.method
   claim if result { verdicts.is_sound(method, course.expand(method).rows) }
   claim if result { id == cycles.fingerprint(method) }
+  claim if is_fit_for_library(id, accepted.examined) { result }
 
   again = verdicts.examine(accepted.examined.method)
   again.verdict is :sound and again.fingerprint == id
 }
+
+// What's saved about each entry is true, and the library has only sound methods, each under its own
+// fingerprint.
+spec fn State.is_valid(self) -> Bool {
+  @has_true_entries() and every id: Text {
+    if @library.row(id) is some(accepted) { is_fit_for_library(id, accepted.examined) }
+  }
+}
+
+spec fn State.has_true_entries(self) -> Bool {
+  every key: EntryKey {
+    if @entries.row(key) is some(entry) { entry.line.is_true() }
+  }
+}
+
+spec fn is_fit_for_library(id: Str, examined: Examined) -> Bool {
+  examined.is_true() and examined.verdict is :sound and examined.fingerprint == id
+}
+
+pub proof fn new_state_is_valid() { claim State {}.is_valid() }
 
 pub State is saved_state.Stored {
   keeps_members = true
@@ -188,5 +226,12 @@ pub State is saved_state.Stored {
       within_quota,
       message: "You would have over 100 notebooks or 10,000 entries. Delete a notebook first.",
     )
+
+    // The library's rule rests on verdicts that were saved earlier, so its proof needs a valid
+    // State.
+    if not tx.skips_proof {
+      proved require if before.is_valid() { after.is_valid() }
+      proved require if before.is_valid() { only_sound }
+    }
   }
 }

@@ -29,6 +29,13 @@ pub spec fn describes(examined: Examined, rows: [methods.Row]) -> Bool {
     and if examined.verdict is :repeats(repeat) { is_earliest_repeat(rows, repeat) }
 }
 
+// This is just what `examine` says of the method. As a claim on the type, that would be tested
+// whenever one is loaded, which would ring every saved entry at each start.
+pub spec fn Examined.is_true(self) -> Bool {
+  opaque
+  if examine(@method) returns again { again == self }
+}
+
 pub fn examine(method: Method) -> Examined {
   claim result.method == method and result.fingerprint == cycles.fingerprint(method)
   claim describes(result, expand(method).rows)
