@@ -85,6 +85,10 @@ pub fn read_line(written: Str) -> Line {
 }
 
 fn read_parts(name: Str, stage: Str, steps: Str) -> Reading {
+  claim if result is :method(examined) {
+    read_bells(stage) is some(bells) and examined.method == notation.read(steps, bells)
+  }
+
   if name.is_empty() { return :unreadable(:no_name) }
   bells = read_bells(stage) else return :unreadable(:unknown_bells)
   method = notation.read(steps, bells) catch mistake { return :unreadable(:bad_notation(mistake)) }

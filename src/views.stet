@@ -28,6 +28,8 @@ pub data NotebookView is Json {
 }
 
 pub fn of_notebook(state: State, id: Str, notebook: Notebook) -> NotebookView {
+  claim result.counts.entries == state.entries.count_in(:under(id))
+
   var counts = Counts { entries: 0, faulty: 0, duplicates: 0 }
   for row in state.entries.all().under(id) {
     counts.entries += 1
