@@ -438,3 +438,168 @@ test "each route turns away whoever may not use it" {
 test "no sequence of requests breaks a rule" (seed: request_search.Seed) {
   request_search.run(with_server, seed, set_up_member)
 }
+
+// A model of the tower, which calls none of the server's code. Entries with the same `cycle` are
+// duplicates, and one that can't be read has none.
+table Sample | written: Str            | cycle: Int? | is_sound: Bool {
+  hunt       | "hunt | 4 | x14"        | 1           | true
+  turned     | "turned | Minimus | 1-" | 1           | true
+  twice      | "twice | 4 | x14x14"    | 1           | true
+  wider      | "wider | 6 | x16"       | 2           | true
+  slip       | "slip | 6 | x16.16"     | 3           | false
+  slop       | "slop | 6 | 16x16"      | 3           | false
+  smudge     | "smudge | 6 | ?"        | none        | false
+}
+
+type Ringer = ann | bo | tess
+type Samples = List<Sample> where 1 <= it.size <= 3
+
+// A number picks one of the entries or methods that there are by then.
+type Action =
+  | upload(Ringer, Samples)
+  | accept(u8)
+  | reject(u8)
+  | withdraw(u8)
+  | delete(Ringer, u8)
+  | crash
+
+type Actions = List<Action> where it.size <= 12
+
+data ModelEntry {
+  notebook: Text,
+  line: Int,
+  owner: Ringer,
+  sample: Sample,
+  is_rejected: Bool = false,
+}
+
+data ModelMethod { id: Text, source: ModelEntry }
+data Model { entries: List<ModelEntry> = [], library: List<ModelMethod> = [] }
+
+fn ModelEntry.path(self) -> Text { "/notebooks/{@notebook}/entries/{@line}" }
+
+fn ModelEntry.is_twin_of(self, other: ModelEntry) -> Bool {
+  @path() != other.path() and @sample.cycle is not none and @sample.cycle == other.sample.cycle
+}
+
+fn Model.status(self, entry: ModelEntry) -> Text {
+  if @library.any(method => method.source.path() == entry.path()) { return "accepted" }
+  if entry.is_rejected { "rejected" } else { "pending" }
+}
+
+fn Model.is_duplicate(self, entry: ModelEntry) -> Bool {
+  @entries.any(other => other.is_twin_of(entry))
+    or @library.any(method => method.source.is_twin_of(entry))
+}
+
+// Takes the action on both the server and the model, and expects the reply that the model gives.
+fn Model.act(edit self, clients: [TestClient], action: Action) {
+  captain = clients[Int(Ringer.tess)]
+  match action {
+    :upload(owner, samples) => {
+      text = samples.map(sample => sample.written).join("\n")
+      notebook = upload(clients[Int(owner)], text).text_at("id")
+      for i, sample in samples {
+        @entries.push(ModelEntry { notebook, line: i + 1, owner, sample })
+      }
+    }
+    :accept(pick) => if not @entries.is_empty() {
+      at = pick % @entries.size
+      entry = copy @entries[at]
+      is_new = @library.all(method => method.source.sample.cycle != entry.sample.cycle)
+      reply = accept(captain, entry.notebook, entry.line)
+      expect reply.status() == if entry.sample.is_sound and is_new { 201 } else { 409 }
+      if reply.status() == 201 {
+        @library.push(ModelMethod { id: reply.text_at("id"), source: entry })
+        @entries[at].is_rejected = false
+      }
+    }
+    :reject(pick) => if not @entries.is_empty() {
+      at = pick % @entries.size
+      is_accepted = @status(@entries[at]) == "accepted"
+      reply = reject(captain, @entries[at].notebook, @entries[at].line)
+      expect reply.status() == if is_accepted { 409 } else { 200 }
+      if not is_accepted { @entries[at].is_rejected = true }
+    }
+    :withdraw(pick) => if not @library.is_empty() {
+      method = @library.remove(pick % @library.size)
+      expect captain.delete("/library/{method.id}").status() == 204
+    }
+    :delete(ringer, pick) => if not @entries.is_empty() {
+      entry = copy @entries[pick % @entries.size]
+      may_delete = ringer == entry.owner or ringer == :tess
+      reply = clients[Int(ringer)].delete("/notebooks/{entry.notebook}")
+      expect reply.status() == if may_delete { 204 } else { 403 }
+      if may_delete { @entries.retain(other => other.notebook != entry.notebook) }
+    }
+    :crash => {
+      power_loss()
+      start([])
+    }
+  }
+}
+
+// The entries in a JSON list, as their paths.
+fn paths_in(reply: Reply, list: Str) -> List<Text> {
+  List.filled_by(reply.int_at("{list}.size"), i => {
+    "/notebooks/{reply.text_at("{list}.{i}.notebook")}/entries/{reply.int_at("{list}.{i}.line")}"
+  })
+}
+
+fn Model.expect_shown(self, captain: TestClient) {
+  for entry in @entries {
+    shown = captain.get(entry.path())
+    expect shown.text_at("status") == @status(entry)
+    expect (shown.json_at("rejection") != "null") == entry.is_rejected
+    expect (shown.json_at("fault") == "null") == entry.sample.is_sound
+    expect shown.json_at("is_duplicate") == "{@is_duplicate(entry)}"
+
+    twins = @entries.filter(other => other.is_twin_of(entry)).map(twin => twin.path())
+    expect paths_in(shown, "same_as_entries") == twins.first_items(10)
+    if @library.first_where(method => method.source.is_twin_of(entry)) is some(method) {
+      expect shown.text_at("same_as_library.id") == method.id
+      expect shown.text_at("same_as_library.name") == method.source.sample.name
+    } else {
+      expect shown.json_at("same_as_library") == "null"
+    }
+  }
+
+  notebooks = captain.get("/notebooks")
+  newest_first = @entries.chunks_by(entry => entry.notebook[..]).reversed()
+  expect notebooks.int_at("items.size") == newest_first.size
+  for i, entries in newest_first {
+    expect notebooks.text_at("items.{i}.id") == entries[0].notebook
+    expect notebooks.int_at("items.{i}.counts.entries") == entries.size
+    expect notebooks.int_at("items.{i}.counts.faulty")
+      == entries.count(it => not it.sample.is_sound)
+    expect notebooks.int_at("items.{i}.counts.duplicates") == entries.count(it => @is_duplicate(it))
+  }
+
+  pending = @entries.filter(entry => @status(entry) == "pending")
+  for (only, wanted) in [
+    ("", copy pending),
+    ("faulty", pending.filter(it => not it.sample.is_sound)),
+    ("duplicate", pending.filter(it => @is_duplicate(it))),
+    ("clean", pending.filter(it => it.sample.is_sound and not @is_duplicate(it))),
+  ] {
+    expect paths_in(captain.get("/review?only={only}"), "items") == wanted.map(it => it.path())
+  }
+
+  expect names_in(captain.get("/library"))
+    == @library.map(it => it.source.sample.name).sorted().join("")
+}
+
+test "the server agrees with a plain list of entries and methods" (
+  first: Samples,
+  actions: Actions,
+) {
+  set_time_limit(120s)
+  with_server(() => {
+    clients = [sign_up("ann"), sign_up("bo"), log_in_captain()]
+    var model = Model {}
+    for action in [Action.upload(:ann, first)] + actions {
+      model.act(clients, action)
+      model.expect_shown(clients[Int(Ringer.tess)])
+    }
+  })
+}
