@@ -33,13 +33,18 @@ Joins is http.Limit {
 }
 
 fn join(_: Anyone<Joins>, request: Request) -> Response {
+  claim before members.sign_up_by_name(_, _) { last is_join_code returned true }
+
   // The code comes first, or the sign-up's 409 would tell a stranger which names are taken.
-  sent = account.text_in(request, "code")
-  if not sha256.constant_time_eq(sent, settings.Given<JoinCode>.get().secret.expose()) {
+  if not is_join_code(account.text_in(request, "code")) {
     fail error.forbidden("That isn't the tower's join code.", code: "wrong_code")
   }
 
   members.sign_up_by_name(request, database)
+}
+
+fn is_join_code(sent: Str) -> Bool {
+  sha256.constant_time_eq(sent, settings.Given<JoinCode>.get().secret.expose())
 }
 
 // server/members limits logins itself.

@@ -15,6 +15,10 @@ import ./notebooks
 import ./review
 import ./state { captain_role, database }
 
+// The only secrets that are read are the join code, to compare it, and the captain's password.
+claim never uses settings.Secret.expose except [accounts.is_join_code, members.add_admin_from_env]
+claim never uses members.sign_up_by_name except [accounts.join]
+
 fn add_routes(edit router: http.Router<Text>) {
   accounts.add_routes(edit router)
   notebooks.add_routes(edit router)

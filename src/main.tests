@@ -5,6 +5,7 @@ import server/request_search
 import server/scenarios {
   Reply, TestClient, anonymous, as_user, becomes_true, day, kill, power_loss, start, wait,
 }
+import server/two_worlds
 import ./lines
 
 with scenarios
@@ -379,6 +380,47 @@ test "joining takes the tower's code" {
 
     // A stranger can't find out that the name is taken.
     expect join("ann", "guess").status() == 403
+  })
+}
+
+test "a stranger can't tell what members have uploaded, or what the captain has accepted" {
+  set_time_limit(5m)
+  two_worlds.run(with_server, worlds => {
+    (ann, captain) = (sign_up("ann"), log_in_captain())
+    _ = worlds.secretly(owner: ann, outsiders: [anonymous()], () => {
+      uploaded = upload(ann, plain_bob)
+      _ = accept(captain, uploaded.text_at("id"), 1)
+      uploaded
+    })
+  })
+}
+
+// The made-up writes would join with the right code, whose holder is told that a name is taken. So
+// the scene sends that write itself, with a wrong code.
+test "a stranger can't tell who is a member" {
+  set_time_limit(5m)
+  two_worlds.run(with_server, except: ["POST /join"], scene: worlds => {
+    captain = log_in_captain()
+    _ = worlds.secretly_either(
+      owner: captain,
+      outsiders: [anonymous()],
+      () => upload(sign_up("ann"), plain_bob),
+      () => upload(sign_up("bo"), plain_bob),
+    )
+
+    _ = join("ann", "guess")
+    _ = anonymous().post("/login", "name=ann&password=a+wrong+guess", :form)
+  })
+}
+
+test "a wrong code gets the same reply, however near it is to the right one" {
+  code = each("look-to", "look-tp", "trebles-going")
+  scenarios.run(main, settings: ["JOIN_CODE={code}"], () => {
+    for guess in ["", "l", "look-t", "look-tx", "look-too"] {
+      reply = join("ann", guess)
+      expect reply.status() == 403 and not reply.contains(code)
+      expect reply.body == `{"error":"wrong_code","message":"That isn't the tower's join code."}`
+    }
   })
 }
 
