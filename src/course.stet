@@ -52,7 +52,7 @@ pub spec fn no_bell_jumps(before: [u8], after: [u8]) -> Bool {
 pub fn expand(method: Method) -> Course {
   claim begins_course(method, result.rows)
   claim result.is_complete == comes_round(method, result.rows)
-  claim result.is_complete or result.rows.size == 100_001
+  claim if result.is_complete { result.rows.size <= 100_001 } else { result.rows.size == 100_001 }
   claim every row in result.rows { has_each_bell_once(row, method.bells) }
   claim every i in 1..result.rows.size { no_bell_jumps(result.rows[i - 1], result.rows[i]) }
 

@@ -39,13 +39,7 @@ pub proof fn same_fingerprint_same_cycle(a: Method, b: Method) {
     or (hashed_bytes(a) != hashed_bytes(b)
       and sha256.sha256(hashed_bytes(a)) == sha256.sha256(hashed_bytes(b)))
 
-  prove codec.hex_decoded(fingerprint(a)) == codec.hex_decoded(fingerprint(b))
-  prove sha256.sha256(hashed_bytes(a))[..] == sha256.sha256(hashed_bytes(b))[..]
-
-  if hashed_bytes(a) == hashed_bytes(b) {
-    prove cycle_of(a.steps) == cycle_of(b.steps)
-    prove has_cycle(a, cycle_of(a.steps)) and has_cycle(b, cycle_of(a.steps))
-  }
+  if hashed_bytes(a) == hashed_bytes(b) { prove cycle_of(a.steps) == cycle_of(b.steps) }
 }
 
 fn hashed_bytes(method: Method) -> List<u8> { encode(method.bells, cycle_of(method.steps)) }
@@ -55,12 +49,7 @@ fn encode(bells: methods.Bells, cycle: [Step]) -> List<u8> {
   claim every i in 0..cycle.size { big_endian(result[1 + 4 * i..5 + 4 * i]) == cycle[i] }
 
   var bytes: List<u8> = [u8(bells)]
-  for at, step in cycle {
-    invariant bytes.size == 1 + 4 * at and bytes[0] == bells
-    invariant every i in 0..at { big_endian(bytes[1 + 4 * i..5 + 4 * i]) == cycle[i] }
-
-    bytes.put_be32(step)
-  }
+  for step in cycle { bytes.put_be32(step) }
 
   bytes
 }
@@ -117,8 +106,6 @@ fn shortest_unit(steps: [Step]) -> List<Step> {
   claim every start in 1..result.size { begun_at(steps, start) != steps }
 
   for size in 1..steps.size {
-    invariant every start in 1..size { begun_at(steps, start) != steps }
-
     prove if begun_at(steps, size) == steps { steps.size % size == 0 } by {
       whole_turns(steps, size, steps.size)
     }

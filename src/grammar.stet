@@ -94,8 +94,6 @@ pub proof fn ends_follow_from_places(step: Step, bells: Bells, written: [Char]) 
   claim stays_put(step, bells - 1) == (last == bells - 1 or (bells - 1 - last) % 2 == 1)
 
   prove every j in 0..written.size { first <= place_of(written[j]) <= last }
-  prove stays_put(step, first) and stays_put(step, last)
-  prove not has_pair_at(step, bells - 1)
   if first > 0 {
     pairs_fill(step, if stays_put(step, 0) { 1 } else { 0 }, first)
   }
@@ -112,8 +110,5 @@ proof fn pairs_fill(step: Step, from: Int, to: Int) {
   claim (to - from) % 2 == 0
   decreases to - from
 
-  if from < to {
-    prove has_pair_at(step, from) and not has_pair_at(step, from + 1)
-    pairs_fill(step, from + 2, to)
-  }
+  if from < to { pairs_fill(step, from + 2, to) }
 }

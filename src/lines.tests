@@ -23,6 +23,16 @@ test "each reason that a line can't be read is named" {
   expect read_line("Bob | 6 |").reading == :unreadable(:bad_notation(:no_steps))
 }
 
+test "each stage has its number of bells" {
+  stages = "Singles Minimus Doubles Minor Triples Major Caters Royal Cinques MAXIMUS".words().list()
+  for i, stage in stages {
+    expect read_line("A | {stage} | 1").examined()?.method.bells == i + 3
+  }
+
+  bells = each(2, 33)
+  expect read_line("A | {bells} | 1").examined()?.method.bells == bells
+}
+
 test "a method is sound, repeats a row or is too long" {
   expect verdict_of("Bob | Minor | x16x16x16,12") == :sound
   expect verdict_of("Slip | 6 | x16.16") == :repeats(course.Repeat { first: 1, again: 3 })

@@ -1,4 +1,5 @@
 // These tests run the real server on a simulated network, disk and clock.
+import json
 import tasks
 import server/access_test { Customer }
 import server/request_search
@@ -369,6 +370,27 @@ test "an upload needs a member, a title and text" {
     expect ann.call_with_bytes("POST", "/notebooks?title=a", [0xff]).status() == 400
     expect upload(ann, "# nothing").text_at("error") == "no_entries"
     expect ann.get("/notebooks").int_at("items.size") == 0
+  })
+}
+
+test "a notebook, a title and a reason are taken up to their limits, and no further" {
+  with_server(() => {
+    captain = log_in_captain()
+    largest = "smudge\n".pad_end(128 << 10, '#')
+    expect upload(captain, largest + "#").status() == 413
+    path = "/notebooks/{upload(captain, largest).text_at("id")}/entries/1/reject"
+    for (extra, status) in [(0, 201), (1, 400)] {
+      expect captain.post("/notebooks?title={"a".repeat(200 + extra)}", "smudge", :text).status()
+        == status
+    }
+
+    for (extra, status) in [(0, 200), (1, 400)] {
+      expect captain.post(path, json.object().put("reason", "é".repeat(1_000 + extra)).finish())
+          .status()
+        == status
+    }
+
+    expect captain.get("/notebooks").int_at("items.size") == 2
   })
 }
 

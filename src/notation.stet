@@ -87,11 +87,8 @@ fn read_steps(part: [Char], bells: Bells) -> List<Step> {
     invariant all_stand_for(done, steps, bells)
     invariant steps_in(text[..at]) == if places.is_empty() { done } else { done + [places] }
     invariant places.is_empty() == (at == 0 or not is_place(text[at - 1]))
-    invariant every place in places { is_place(place) }
 
-    prove text[..at + 1][..at] == text[..at]
     swaps_all = symbol is 'x' | 'X' | '×' | '-' | '–' | '—'
-    prove swaps_all == is_cross(symbol)
     if not (swaps_all or symbol == '.' or symbol.is_space()) {
       places.push(symbol)
       continue
@@ -133,11 +130,8 @@ fn read_places(written: [Char], bells: Bells) -> Step {
   }
 
   var stays = List.filled(bells, false)
-  for done, place in places {
+  for place in places {
     invariant stays.size == bells
-    invariant every position in 0..bells {
-      stays[position] == any i in 0..done { places[i] == position }
-    }
 
     stays[place] = true
   }
@@ -148,7 +142,6 @@ fn read_places(written: [Char], bells: Bells) -> Step {
   if places[0] % 2 == 1 { stays[0] = true }
   if (bells - 1 - places[places.size - 1]) % 2 == 1 { stays[bells - 1] = true }
 
-  prove is_in_order(written, bells)
   prove every step: Step {
     if keeps_places(step, bells, written) { keeps_just(step, bells, stays) }
   } by {
@@ -182,7 +175,8 @@ fn step_keeping(stays: [Bool], bells: Bells) -> Step? {
   var pairs: u32 = 0, position = 0
   while position < bells {
     invariant 0 <= position <= bells and u64(pairs) >> max(position - 1, 0) == 0
-    invariant (pairs & (pairs >> 1)) == 0
+
+    // The positions so far are right, and no step that would do has a pair across this point.
     invariant every earlier in 0..position { stays_put(pairs, earlier) == stays[earlier] }
     invariant every step: Step {
       if keeps_just(step, bells, stays) { not has_pair_at(step, position - 1) }

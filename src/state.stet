@@ -107,15 +107,7 @@ pub fn State.add_entries(edit self, id: Str, contents: lines.Contents) {
   // Every line is saved, under its own number.
   claim every (number, line) in contents.lines { @holds((id, number), Entry { line }) }
 
-  for done, (number, line) in contents.lines {
-    invariant if (old self).has_true_entries() { @has_true_entries() }
-    invariant every i in 0..done {
-      @holds((id, contents.lines[i].0), Entry { line: contents.lines[i].1 })
-    }
-
-    prove line.is_true()
-    @entries.insert((id, number), Entry { line })
-  }
+  for (number, line) in contents.lines { @entries.insert((id, number), Entry { line }) }
 }
 
 pub fn State.remove_notebook(edit self, id: Str) {

@@ -52,7 +52,6 @@ proof fn whole_turns(steps: [Step], turn: Int, start: Int) {
   if start >= turn {
     prove begun_at(begun_at(steps, turn), start - turn) == begun_at(steps, start)
     whole_turns(steps, turn, start - turn)
-    prove (start - turn) % turn == start % turn
   }
 }
 
@@ -61,13 +60,7 @@ proof fn unit_is_a_turn(steps: [Step], unit: [Step]) {
   claim begun_at(steps, unit.size) == steps
   decreases steps.size
 
-  if steps.size > unit.size {
-    spec rest = steps[unit.size..]
-    prove (steps.size - unit.size) % unit.size == 0
-    prove rest.size >= unit.size
-    prove is_repetition(rest, unit)
-    unit_is_a_turn(rest, unit)
-  }
+  if steps.size > unit.size { unit_is_a_turn(steps[unit.size..], unit) }
 }
 
 proof fn rotation_begins_with_unit(steps: [Step], unit: [Step], start: Int) {
@@ -75,12 +68,6 @@ proof fn rotation_begins_with_unit(steps: [Step], unit: [Step], start: Int) {
   claim is_repetition(begun_at(steps, start), begun_at(unit, start))
 
   unit_is_a_turn(steps, unit)
-  if steps.size > unit.size {
-    prove steps.size >= 2 * unit.size
-    spec turned = begun_at(steps, start)
-    prove turned[..unit.size] == begun_at(unit, start)
-    prove begun_at(turned, unit.size) == begun_at(begun_at(steps, unit.size), start)
-  }
 }
 
 proof fn least_rotation_repeats(steps: [Step], unit: [Step], long: [Step]) {
@@ -120,14 +107,11 @@ proof fn same_shortest_unit(steps: [Step], unit: [Step]) {
   unit_is_a_turn(steps, unit)
   unit_is_a_turn(steps, long)
   unit_is_a_turn(unit, short)
-  prove long.size <= unit.size
-  if long.size < unit.size { rotation_begins_with_unit(steps, unit, long.size) }
-  prove short.size <= long.size
-  if short.size < unit.size {
-    rotation_begins_with_unit(steps, unit, short.size)
-    one_repetition(begun_at(steps, short.size), steps, unit)
-  }
 
+  // A turn that leaves either list as it was does the same to the other, so neither unit is
+  // shorter.
+  if long.size < unit.size { rotation_begins_with_unit(steps, unit, long.size) }
+  if short.size < unit.size { one_repetition(begun_at(steps, short.size), steps, unit) }
   prove long.size == short.size
 }
 
