@@ -68,22 +68,61 @@ to 200) for its size. NOTES.md has the limits and the smaller rules.
 
 ## What's proved
 
-- A method's rows begin in the starting order, follow its steps, and end the first time that the
-  starting order is back at the end of a repetition, or else after 100,000 changes.
+**Notation.** If a notation is read, its steps come in the order written, mirrored as marked. In
+each, the written positions stay put, and no others do but perhaps the first and the last. In an
+`x`, none does. A step whose positions are in rising order and can be rung is never refused.
+src/grammar.stet says this in full. Cutting a notebook into lines, and a line at its bars and commas,
+is only tested. So are reading the number of bells, which mistake is named, and that a whole valid
+notation is accepted.
+
+**Rows.**
+- A method's rows begin in the starting order. At each step its pairs swap and the other bells stay.
+  They end the first time that the starting order is back at the end of a repetition, or else after
+  100,000 changes.
 - Every row has each bell once, and no bell moves more than one position in a step.
-- A method is judged sound exactly if it comes round within that limit and repeats no row before
-  its final return.
-- Accepting an entry only adds a method that was judged sound, and never replaces another.
-- Methods that differ only in where their cycle of steps begins get the same fingerprint. An entry
-  is flagged exactly if another entry has its fingerprint, or a library method from another entry.
+- Both rows routes return just those rows, of the method that was asked for, with each bell's own
+  symbol. Turning them into JSON is only tested.
 
-The last two take the store's word for what its tables and indexes return.
+**Verdicts.** A method is judged sound exactly if it comes round within that limit and repeats no row
+before its final return, and too long exactly if it doesn't come round. Otherwise the verdict has the
+first row that's a repeat, and the row that it repeats. Its count of changes is that of its rows.
+Putting those numbers into a reply is only tested.
 
-**Checked on every change to the data:** a method that enters the library is rung again, and has to
-be sound and filed under its own fingerprint, so none is there twice. Only the captain changes the
-library or rejects an entry. Only its owner or the captain removes a notebook, and its entries come
-and go with it.
+**Duplicates.**
+- Methods with one cycle of steps share a fingerprint, wherever they begin it and however many times
+  they write it out. Other methods could only share one by a collision in SHA-256.
+- An entry is flagged exactly if another entry has its fingerprint, or a library method from another
+  entry. Then, and only then, `same_as_library` or `same_as_entries` names one, and all that they name
+  have that fingerprint. That they're the ten earliest is only tested.
+- An entry is shown as accepted exactly if the library has its method from that entry, as pending
+  exactly if it's neither accepted nor rejected, and with no fault exactly if it's sound.
+- The review's filter passes an entry exactly if it's pending and of the kind asked for.
 
-**Only tested:** reading notebooks and notation into steps; that different methods get different
-fingerprints, which also rests on SHA-256; that a cycle written out twice is a duplicate; the
-routes, their JSON and who may call them; and crashes, retries and simultaneous requests.
+Those are about one entry at a time. That a list's pages hold every entry that they should, in
+order, is only tested, and so are a notebook's counts of faults and duplicates.
+
+**Accepting.** An entry is accepted exactly if it's sound and the library lacks its fingerprint. That
+adds the entry's own method and name, and replaces nothing.
+
+**For every route and job that saves:**
+- Every saved verdict and fingerprint is true of its method. The library holds only sound methods,
+  each under its own fingerprint, so none is there twice. This proof starts from an empty store, so it
+  takes on trust what an earlier version saved.
+- Only the captain changes the library or rejects an entry.
+- A notebook belongs to the member who uploaded it, and only they or the captain can remove it.
+  Its entries come and go with it, and their lines never change.
+
+**Joining.** Sign-up only follows a passed check of the join code, and nothing else reads the code.
+The comparison itself is only tested.
+
+The proofs are about calls that return. They take the server library's word for who is calling, and
+for what its tables and indexes hold.
+
+**Checked on every change to the data:** a member's quota, which isn't proved, and the rules above
+on who may change what. A method that enters the library is also rung again, and has to be sound and
+under its own fingerprint, whichever version saved it.
+
+**Only tested,** besides what's named above: writing a method's notation out; an upload's limits; the
+routes' JSON, statuses and who may read; that a stranger can't tell who is a member or what they've
+saved; and crashes, retries and simultaneous requests. Generated uploads, decisions, deletions and
+power losses are also compared with a plain model of the tower.
