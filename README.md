@@ -112,8 +112,8 @@ adds the entry's own method and name, and replaces nothing.
 - A notebook belongs to the member who uploaded it, and only they or the captain can remove it.
   Its entries come and go with it, and their lines never change.
 
-**Joining.** Sign-up only follows a passed check of the join code, and nothing else reads the code.
-The comparison itself is only tested.
+**Joining.** `POST /join` signs someone up only after a passed check of the join code, and nothing
+else reads the code. The comparison itself is only tested.
 
 The proofs are about calls that return. They take the server library's word for who is calling, and
 for what its tables and indexes hold.
