@@ -14,6 +14,12 @@ test "entries keep their lines' numbers, and blank lines and comments are skippe
   expect found.lines.map(((_, line)) => line.examined()?.changes) == [60, none, 8]
 }
 
+test "a carriage return or a line separator ends a comment or an entry" {
+  end = each("\r", "\u{2028}")
+  found = read_notebook("A | 4 | x14\n# Tuesday{end}B | 6 | x16{end}C | 8 | x18")
+  expect found.lines.map(((number, line)) => (number, line.name)) == [(1, "A"), (3, "B"), (4, "C")]
+}
+
 test "each reason that a line can't be read is named" {
   expect read_line(each("Bob x16", "Bob | x16", "Bob | 6 | x16 | 12")).reading
     == :unreadable(:not_three_parts)
