@@ -20,6 +20,52 @@ test "a carriage return or a line separator ends a comment or an entry" {
   expect found.lines.map(((number, line)) => (number, line.name)) == [(1, "A"), (3, "B"), (4, "C")]
 }
 
+// Everything that Unicode says has to end a line.
+table Ending   | symbols: Str {
+  lf           | "\n"
+  cr_lf        | "\r\n"
+  cr           | "\r"
+  vertical_tab | "\u{b}"
+  form_feed    | "\u{c}"
+  next_line    | "\u{85}"
+  line         | "\u{2028}"
+  paragraph    | "\u{2029}"
+}
+
+table Padding | symbols: Str {
+  nothing     | ""
+  spaces      | "  "
+  tab         | "\t"
+  no_break    | "\u{a0}"
+}
+
+type Jotting = entry | smudge | comment | blank
+
+test "every entry is read once, under its own number, however the lines end" (
+  jottings: List<(Jotting, Padding, Ending)>,
+) {
+  var text = "", expected = List<(Int, Text, Text, Bool)>()
+  for i, (jotting, padding, ending) in jottings {
+    (number, pad) = (i + 1, padding.symbols)
+    name = "St Mary’s #{number}"
+    written: Text = match jotting {
+      :entry => "{name}{pad}|{pad}4{pad}|{pad}x14"
+      :smudge => "smudge {number}"
+      :comment => "# {name} | 4 | x14"
+      :blank => if text.ends_with("\r") { " " } else { "" }  // A CR and an LF would be one ending.
+    }
+
+    text.add("{pad}{written}{pad}{ending.symbols}")
+    if jotting is :entry { expected.push((number, written, name, true)) }
+    if jotting is :smudge { expected.push((number, written, "", false)) }
+  }
+
+  expected.push((jottings.size + 1, "unended", "", false))
+  found = read_notebook(text + "unended")
+  expect found.lines.map(((number, line)) => (number, line.written, line.name, line.is_sound()))
+    == expected
+}
+
 test "each reason that a line can't be read is named" {
   expect read_line(each("Bob x16", "Bob | x16", "Bob | 6 | x16 | 12")).reading
     == :unreadable(:not_three_parts)
