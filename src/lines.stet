@@ -44,7 +44,7 @@ pub type Contents { pub readonly lines: List<(Int, Line)> }
 // Fails with 422 if there are no entries, or too much to import.
 pub fn read_notebook(text: Str) -> Contents {
   var found = List<(Int, Line)>(), changes = 0
-  for index, untrimmed in text.trim_prefix("\u{feff}").lines() {
+  for index, untrimmed in split_lines(text.trim_prefix("\u{feff}")) {
     (number, written) = (index + 1, unicode.trim(untrimmed))
     if written.is_empty() or written.starts_with("#") { continue }
     if written.size > max_line_bytes {
@@ -73,6 +73,16 @@ pub fn read_notebook(text: Str) -> Contents {
   }
 
   Contents { lines: found }
+}
+
+// `lines` only knows LF and CR LF. If another ending were missed, a comment would swallow the
+// entries after it.
+fn split_lines(text: Str) -> List<Text> {
+  unicode.split_where(text.replace("\r\n", "\n"), ends_line).map(line => Text(line))
+}
+
+fn ends_line(symbol: Char) -> Bool {
+  symbol is '\n' | '\u{b}' | '\u{c}' | '\r' | '\u{85}' | '\u{2028}' | '\u{2029}'
 }
 
 pub fn read_line(written: Str) -> Line {
