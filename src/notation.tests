@@ -26,6 +26,12 @@ test "a comma mirrors both of its sides, unless they're marked" {
   expect in_full("&3.1.5", 5) == "3.1.5.1.3"
 }
 
+test "any kind of space may come before a mark" {
+  space = each(" ", "\t", "\u{a0}", "\u{2009}", "\u{3000}")
+  expect in_full("&x16x16x16,{space}+12", 6) == "x16x16x16x16x16x12"
+  expect in_full("+3,{space}&1.5.1.5.1", 5) == "3.1.5.1.5.1.5.1.5.1"
+}
+
 test "a first or last position that's left out is filled in" {
   expect in_full("4.3.23.34", 6) == "14.36.1236.34"
   expect in_full("2.4.3", 7) == "127.147.3"
