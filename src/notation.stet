@@ -1,5 +1,6 @@
 // Reads and writes place notation, in which each step names the positions that stay put. README.md
 // lists the ways of writing it.
+import unicode
 import ./grammar {
   all_stand_for, ends_follow_from_places, is_cross, is_in_order, is_named, is_place, keeps_places,
   part_in_full, place_of, steps_in, written_out,
@@ -49,7 +50,7 @@ pub fn read(notation: Str, bells: Bells) -> Method {
 }
 
 fn parts_of(notation: Str) -> List<List<Char>> {
-  notation.split(',').map(part => part.trim().char_list())
+  notation.split(',').map(part => unicode.trim(part).char_list())
 }
 
 fn read_part(part: [Char], mirrors_all: Bool, bells: Bells) -> List<Step> {
