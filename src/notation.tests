@@ -26,6 +26,10 @@ test "a comma mirrors both of its sides, unless they're marked" {
   expect in_full("&3.1.5", 5) == "3.1.5.1.3"
 }
 
+test "a typeset hyphen or a minus sign is a dash" {
+  expect in_full("\u{2010}16\u{2011}16\u{2212}16,12", 6) == "x16x16x16x16x16x12"
+}
+
 test "any kind of space may come before a mark" {
   space = each(" ", "\t", "\u{a0}", "\u{2009}", "\u{3000}")
   expect in_full("&x16x16x16,{space}+12", 6) == "x16x16x16x16x16x12"
