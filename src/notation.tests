@@ -85,6 +85,55 @@ test "any method reads back as it was written" (bells: Bells, first: u32, rest: 
   expect read(write(method), bells) == method
 }
 
+// Unicode's hyphens and dashes run from U+2010 to U+2015, and U+2212 is its minus sign.
+const crosses = "xX×-\u{2010}\u{2011}\u{2012}\u{2013}\u{2014}\u{2015}\u{2212}"
+const spaces = " \t\u{a0}\u{2009}\u{202f}\u{3000}"
+
+fn one_of(choices: Str, pick: u8) -> Text { "{choices.char_list()[pick % choices.char_count()]}" }
+
+// A step, with the choices that a ringer has in writing it.
+data Penned { bits: u32?, cross: u8, gap: u8, is_lower_case: Bool, omits_ends: Bool }
+
+// With no bits, it swaps as many pairs as it can, so that crosses are common on any even stage.
+fn Penned.step(self, bells: Bells) -> Step { any_step(@bits else 0x5555_5555, bells) }
+
+fn Penned.written(self, bells: Bells) -> Text {
+  row = methods.ring(methods.rounds(bells), @step(bells), bells)
+  places = methods.rounds(bells).filter(bell => row[bell] == bell)
+  if places.is_empty() { return one_of(crosses, @cross) }
+  inner = places.filter(place => 0 < place < bells - 1)
+  text = methods.row_text(if @omits_ends and not inner.is_empty() { inner } else { places })
+  (if @is_lower_case { text.lower_ascii() } else { text }) + one_of(".{spaces}", @gap)
+}
+
+type PennedSteps = List<Penned> where 1 <= it.size <= 6
+data PennedPart { space: u8?, mark: Mark?, steps: PennedSteps }
+type PennedParts = List<PennedPart> where 1 <= it.size <= 3
+
+test "any method is read, in any of the ways that README.md lets it be written" (
+  bells: Bells,
+  parts: PennedParts,
+) {
+  has_marks = parts.any(part => part.mark is not none)
+  var written = List<Text>(), steps = List<Step>()
+  for part in parts {
+    space = part.space.map(pick => one_of(spaces, pick)) else ""
+    mark = match part.mark {
+      none => ""
+      some(:mirrored) => "&"
+      some(:as_written) => "+"
+    }
+
+    written.push("{space}{mark}{space}{part.steps.map(it => it.written(bells)).join(space)}")
+    for penned in part.steps { steps.push(penned.step(bells)) }
+    if mark == "&" or (parts.size > 1 and not has_marks) {
+      for i in reverse 0..part.steps.size - 1 { steps.push(part.steps[i].step(bells)) }
+    }
+  }
+
+  expect read(written.join(","), bells) == Method { bells, steps }
+}
+
 test "on six bells, a step keeps the positions that it names, and no inner one besides" {
   named = each(1..64)
   written = [0, 1, 2, 3, 4, 5].filter(i => ((named >> i) & 1) == 1).map(i => "{i + 1}").join("")
