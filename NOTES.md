@@ -29,6 +29,7 @@
 - Names play no part in finding duplicates, and two methods in the library may share one.
 - A line ends at LF, CR LF or CR, or at any other of Unicode's line breaks: a vertical tab, a form
   feed, U+0085, U+2028 or U+2029. Each counts toward the lines' numbers.
+- A dash is `-`, any of U+2010 to U+2015, or the minus sign. A space is any of Unicode's.
 - A step's positions have to be in rising order, and an inner position can't be left out. `x` on an
   odd number of bells is a fault.
 - Rows are numbered from 0, which is the starting order.

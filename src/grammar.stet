@@ -35,7 +35,9 @@ pub spec fn steps_in(text: [Char]) -> [[Char]] {
   earlier + [[last]]
 }
 
-pub spec fn is_cross(symbol: Char) -> Bool { ['x', 'X', '×', '-', '–', '—'].has(symbol) }
+pub spec fn is_cross(symbol: Char) -> Bool {
+  ['x', 'X', '×', '-', '\u{2212}'].has(symbol) or 0x2010 <= Int(symbol) <= 0x2015
+}
 
 spec fn is_gap(symbol: Char) -> Bool { symbol == '.' or symbol.is_space() }
 

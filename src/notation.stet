@@ -89,7 +89,8 @@ fn read_steps(part: [Char], bells: Bells) -> List<Step> {
     invariant steps_in(text[..at]) == if places.is_empty() { done } else { done + [places] }
     invariant places.is_empty() == (at == 0 or not is_place(text[at - 1]))
 
-    swaps_all = symbol is 'x' | 'X' | '×' | '-' | '–' | '—'
+    // The last of these are Unicode's hyphens and dashes, and its minus sign.
+    swaps_all = symbol is 'x' | 'X' | '×' | '-' | '\u{2010}'..='\u{2015}' | '\u{2212}'
     if not (swaps_all or symbol == '.' or symbol.is_space()) {
       places.push(symbol)
       continue
