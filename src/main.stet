@@ -17,7 +17,15 @@ import ./state { captain_role, database }
 
 // The only secrets that are read are the join code, to compare it, and the captain's password.
 claim never uses settings.Secret.expose except [accounts.is_join_code, members.add_admin_from_env]
+
+// Members come only by joining, and captains only from the settings.
 claim never uses members.sign_up_by_name except [accounts.join]
+claim never uses members.sign_up_and_log_in except [members.sign_up_by_name]
+claim never uses members.sign_up
+claim never uses members.sign_up_with_identity
+claim never uses members.sign_up_as_guest
+claim never uses members.add_account except [members.add_admin_from_env]
+claim never uses members.set_role except [members.add_admin_from_env]
 
 fn add_routes(edit router: http.Router<Text>) {
   accounts.add_routes(edit router)
