@@ -112,6 +112,54 @@ test "entries come in pages, in the order of their lines" {
   })
 }
 
+// Follows `next` to the end of a list, and returns each item's JSON.
+fn all_items(client: TestClient, list: Str, limit: Int) -> List<Text> {
+  var items = List<Text>(), from = ""
+  loop {
+    page = client.get("{list}limit={limit}&from={from}")
+    expect page.int_at("items.size") <= limit
+    for i in 0..page.int_at("items.size") { items.push(page.json_at("items.{i}")) }
+    if page.json_at("next") == "null" { return items }
+    from = page.text_at("next")
+  }
+}
+
+test "every list's pages add up to the whole list, even where names are alike" {
+  with_server(() => {
+    captain = log_in_captain()
+    ids = [("Hunt", 4), ("hunt", 6), ("Hunt", 8), ("Bob", 10)].map(((name, bells)) => {
+      text = "{name} | {bells} | x1\nOwn | {bells} | 12.1\nsmudge\n{plain_bob}"
+      upload(captain, text).text_at("id")
+    })
+
+    for id in ids { expect accept(captain, id, 1).status() == 201 }
+    for (list, size) in [
+      ("/library?", 4),
+      ("/notebooks?", 4),
+      ("/notebooks/{ids[1]}/entries?", 4),
+      ("/review?", 12),
+      ("/review?only=faulty&", 4),
+      ("/review?only=duplicate&", 4),
+      ("/review?only=clean&", 4),
+    ] {
+      whole = all_items(captain, list, 200)
+      expect whole.size == size
+      for limit in 1..=4 { expect all_items(captain, list, limit) == whole }
+    }
+  })
+}
+
+test "a title, a line and a name are shown as they were written" {
+  with_server(() => {
+    captain = log_in_captain()
+    written = `St Mary’s "Delight" | Minor | -1-1-1,2`
+    id = captain.post("/notebooks?title=Zo%C3%AB%27s+Book", written, :text).text_at("id")
+    expect captain.get("/notebooks/{id}").text_at("title") == "Zoë's Book"
+    expect captain.get("/notebooks/{id}/entries/1").text_at("written") == written
+    expect accept(captain, id, 1).text_at("name") == `St Mary’s "Delight"`
+  })
+}
+
 test "an entry's rows are shown, even if one is repeated" {
   with_server(() => {
     ann = sign_up("ann")
@@ -336,6 +384,16 @@ test "a member's 101st notebook is refused, until they delete one" {
     expect upload(ann, "smudge").status() == 409
     expect ann.delete("/notebooks/{ids[0]}").status() == 204
     expect upload(ann, "smudge").status() == 201
+  })
+}
+
+test "of several uploads at the same time, only one gets a member's last place" {
+  set_time_limit(120s)
+  with_server(() => {
+    ann = sign_up("ann")
+    for _ in 0..99 { _ = upload(ann, "smudge") }
+    statuses = simulate(only: [], () => tasks.map_index(3, _ => upload(ann, "smudge").status()))
+    expect statuses.sorted() == [201, 409, 409]
   })
 }
 
