@@ -1,5 +1,5 @@
-// What place notation means, for the claims in notation.stet. Nothing here runs. It shares no code
-// with the reader, so that one slip can't change both.
+// What place notation means, for the claims in notation.stet. Nothing here runs. So that one slip
+// can't change both, it shares only `fits` with the reader, and that has a proof of its own.
 import ./methods { Bells, fits, has_pair_at, stays_put, Step }
 
 // Every step that the parts between the commas stand for, as it was written.

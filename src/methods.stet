@@ -36,6 +36,13 @@ pub spec fn has_pair_at(step: Step, position: Int) -> Bool {
   0 <= position < 32 and (step & (1 << position)) != 0
 }
 
+// Claims share `fits` with the code, so this says what it means.
+pub proof fn fits_if_every_pair_does(step: Step, bells: Bells) {
+  claim fits(step, bells) == every position in 0..32 {
+    if has_pair_at(step, position) { position + 1 < bells }
+  }
+}
+
 pub spec fn stays_put(step: Step, position: Int) -> Bool {
   not has_pair_at(step, position) and not has_pair_at(step, position - 1)
 }
