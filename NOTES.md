@@ -6,7 +6,17 @@
   Ringers do give some rotations their own names, such as Grandsire and New Grandsire, and the
   library can't hold both of those.
 - **Who is a member?** For now it's whoever signs up with the tower's join code, and every member
-  sees every notebook, since a duplicate's flag points at other people's entries.
+  sees every notebook, since a duplicate's flag points at other people's entries. Whoever has the
+  code can tell that a name is taken. Nobody can remove a member, and a new code doesn't shut out
+  those who have joined. The alternative is for the captain to invite and remove them.
+- **How is the captaincy handed over?** For now a new `CAPTAIN_NAME` adds a captain, and the old one
+  can still empty the library and delete any notebook until they delete their own account. No
+  password can be changed, so the same goes for someone who steals theirs. The only captain may also
+  leave. The alternative is one captain at a time, which would rule out a deputy.
+- **Is 100,000 changes enough?** The spec sets no limit, and a method of 22 steps on 30 bells can be
+  sound with 101,640. For now that's `too_long`. With no limit, one line could take millions of rows.
+- **Should the quota count bytes?** For now it counts notebooks and entries. With the longest lines,
+  one account can take about 120 MB of memory, and whoever has the code can make more accounts.
 
 ## Rules that must always hold
 1. A method in the library never repeats a row before its final return to the start.
@@ -34,8 +44,8 @@
   odd number of bells is a fault.
 - Rows are numbered from 0, which is the starting order.
 - A method that doesn't come round within 100,000 changes is `too_long`, and can't be accepted. Its
-  rows are shown that far, with `is_complete` false.
-- An entry can't be edited. To correct one, upload it again.
+  rows are shown that far, with `is_complete` false. That's its fault even if it also repeats a row.
+- An entry is read once, at its upload, and can't be edited. To correct one, upload it again.
 - The captain may accept an entry that they rejected. A withdrawn method's entry is pending again.
 - An upload gets 413 if it's over 128 KiB, and 422 if it has no entries, over 1,000 entries, an entry
   of over 2,000 bytes or over 2,000,000 changes in all. Nothing of it is then saved.

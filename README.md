@@ -10,7 +10,9 @@ the library.
     JOIN_CODE=look-to CAPTAIN_NAME=tess CAPTAIN_PASSWORD='a long password' tmp/main
 
 It listens on `HOST` and `PORT` (127.0.0.1:8080), and keeps its data in the folder `DATA` (data/).
-The captain's account is made once for each `CAPTAIN_NAME`. Members sign up with `JOIN_CODE`.
+Members sign up with `JOIN_CODE`. A captain's account is made once for each `CAPTAIN_NAME`, so a new
+`CAPTAIN_PASSWORD` doesn't change it. If the account is lost or deleted, start the server with a name
+that nobody has had. That adds a captain, and takes nothing from an earlier one.
 
     field() { python3 -c "import json, sys; print(json.load(sys.stdin)['$1'])"; }
     url=127.0.0.1:8080
@@ -110,10 +112,14 @@ adds the entry's own method and name, and replaces nothing.
   takes on trust what an earlier version saved.
 - Only the captain changes the library or rejects an entry.
 - A notebook belongs to the member who uploaded it, and only they or the captain can remove it.
-  Its entries come and go with it, and their lines never change.
+  Its entries come and go with it, and their lines never change. That they're all the entries that
+  were sent is only tested.
+
+There, the captain is anyone with the captain's role. That other members lack it is only tested.
 
 **Joining.** `POST /join` signs someone up only after a passed check of the join code, and nothing
-else reads the code. The comparison itself is only tested.
+else reads the code. Apart from the captain's account at the start, nothing else calls the server
+library to add a member or set a role. The comparison of the code is only tested.
 
 The proofs are about calls that return. They take the server library's word for who is calling, and
 for what its tables and indexes hold.
