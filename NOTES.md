@@ -1,23 +1,5 @@
 # Notes
 
-## Open questions
-- **May the captain accept a duplicate?** The spec only says that duplicates are flagged. For now the
-  library holds each method once, and the captain chooses which of the entries it comes from.
-  Ringers do give some rotations their own names, such as Grandsire and New Grandsire, and the
-  library can't hold both of those.
-- **Who is a member?** For now it's whoever signs up with the tower's join code, and every member
-  sees every notebook, since a duplicate's flag points at other people's entries. Whoever has the
-  code can tell that a name is taken. Nobody can remove a member, and a new code doesn't shut out
-  those who have joined. The alternative is for the captain to invite and remove them.
-- **How is the captaincy handed over?** For now a new `CAPTAIN_NAME` adds a captain, and the old one
-  can still empty the library and delete any notebook until they delete their own account. No
-  password can be changed, so the same goes for someone who steals theirs. The only captain may also
-  leave. The alternative is one captain at a time, which would rule out a deputy.
-- **Is 100,000 changes enough?** The spec sets no limit, and a method of 22 steps on 30 bells can be
-  sound with 101,640. For now that's `too_long`. With no limit, one line could take millions of rows.
-- **Should the quota count bytes?** For now it counts notebooks and entries. With the longest lines,
-  one account can take about 120 MB of memory, and whoever has the code can make more accounts.
-
 ## Rules that must always hold
 1. A method in the library never repeats a row before its final return to the start.
 2. No bell moves more than one position in a step, and no bell is lost or rung twice in a row.
@@ -27,8 +9,23 @@
    and methods with different cycles never are.
 5. Only the captain decides what's in the library, and it never holds a method twice.
 6. An upload is saved whole or not at all, and only its owner or the captain can remove it.
+7. After a handover, the new captain is the only captain, whatever tokens anyone holds, and also
+   after a crash or a restart.
+8. A tower that has a captain is never left without one.
+9. A handover changes no notebook, entry, decision or library method.
+10. No request sets a role.
 
 ## Other rules
+- A start that makes a new captain's account is a handover. Every earlier captain becomes an ordinary
+  member before any request is answered, whole or not at all, and keeps their account, password,
+  tokens and notebooks.
+- A start that makes no account changes nobody's role. So saved data that has several captains keeps
+  them all until the next handover.
+- A captain's `DELETE /me` gets 409 `is_captain` and deletes nothing, whatever password is sent, and
+  even if there's another captain. A former captain can leave like any member.
+- A member is whoever joins with the code, and every member sees every notebook. Members can't be
+  removed by others, and passwords can't be changed.
+- The captain may not accept a duplicate of a library method. The library holds each cycle once.
 - The starting order in the middle of a repetition is a repeated row, and not the end.
 - A cycle that's written out several times is a duplicate of the same cycle written once.
 - A method rung backward or mirrored front to back isn't a duplicate unless that's also a rotation.
@@ -50,6 +47,7 @@
 - An upload gets 413 if it's over 128 KiB, and 422 if it has no entries, over 1,000 entries, an entry
   of over 2,000 bytes or over 2,000,000 changes in all. Nothing of it is then saved.
 - A title has at most 200 characters, and a rejection's reason 1,000.
-- A member may keep 100 notebooks and 10,000 entries. An upload past that gets 409.
+- A member may keep 100 notebooks and 10,000 entries. An upload past that gets 409. The quota doesn't
+  count bytes.
 - One address may try to join 60 times an hour.
 - Ten minutes after logging in, deleting the account takes its `password`.
