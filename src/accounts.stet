@@ -7,7 +7,7 @@ import server/http { Anyone, NoLimit, Request, Response, SignedIn }
 import server/members
 import server/rate
 import server/verbs { Verbs }
-import ./state { database, State }
+import ./state { captain_role, database, State }
 
 pub fn add_routes(edit router: http.Router<Text>) {
   router.write("POST /logout", log_out)
@@ -58,6 +58,11 @@ fn log_out(caller: SignedIn<Text>, request: Request) -> Response {
 
 // Ten minutes after logging in, a member has to send their password to do this.
 fn leave(caller: SignedIn<Text>, request: Request) -> Response {
+  // Roles only change at a start, so this still holds when the account is deleted.
+  if caller.role >= captain_role {
+    fail error.conflict("Hand over to a new captain first.", code: "is_captain")
+  }
+
   password = account.password_if_sent(request)
   members.delete_account(request, caller, password, database, password_grace: 600s)
 }

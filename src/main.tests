@@ -528,6 +528,26 @@ test "an old session needs the password to delete the account" {
   })
 }
 
+test "the captain can't leave, with or without their password, and loses nothing by trying" {
+  with_server(() => {
+    captain = log_in_captain()
+    notebook = upload(captain, plain_bob).text_at("id")
+    for delay in [0s, day] {
+      wait(delay)
+      for body in ["", `{"password":"tess password"}`, `{"password":"a wrong guess"}`] {
+        refused = captain.call("DELETE", "/me", body)
+        expect refused.status() == 409
+        expect refused.body
+          == `{"error":"is_captain","message":"Hand over to a new captain first."}`
+      }
+    }
+
+    wait(1m)  // A removed member's notebooks would be deleted in this time.
+    expect captain.get("/notebooks/{notebook}").status() == 200
+    expect log_in_captain().get("/review").status() == 200
+  })
+}
+
 fn set_up_member(name: Str) -> Customer {
   (member, captain) = (sign_up(name), log_in_captain())
 
