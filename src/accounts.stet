@@ -1,4 +1,4 @@
-// Signing up, logging in and leaving.
+// Signing up, logging in, leaving, and handing over the captaincy.
 import error
 import settings
 import sha256
@@ -6,8 +6,9 @@ import server/account
 import server/http { Anyone, NoLimit, Request, Response, SignedIn }
 import server/members
 import server/rate
+import server/saved_state { Tx }
 import server/verbs { Verbs }
-import ./state { captain_role, database, State }
+import ./state { captain_role, database, member_role, State }
 
 pub fn add_routes(edit router: http.Router<Text>) {
   router.write("POST /logout", log_out)
@@ -65,4 +66,25 @@ fn leave(caller: SignedIn<Text>, request: Request) -> Response {
 
   password = account.password_if_sent(request)
   members.delete_account(request, caller, password, database, password_grace: 600s)
+}
+
+// Makes the account of the captain who's named in the settings, if that name is new. The earlier
+// captains stand down in the same change, so there's no crash or refusal that does just one half.
+pub fn hand_over_if_asked() {
+  members.add_admin_from_env_with(
+    "CAPTAIN_NAME",
+    "CAPTAIN_PASSWORD",
+    database,
+    role: captain_role,
+    on_added: (draft, successor) => stand_down_all_but(edit draft.tx, successor.id),
+  )
+}
+
+fn stand_down_all_but(edit tx: Tx, successor_id: Str) {
+  for member in tx.members.list().items {
+    if member.role >= captain_role and member.id != successor_id {
+      // Staff can't lower their equals. What allows this is that whoever runs the server asked.
+      members.set_role(edit tx, member.id, member_role, members.allowed_by_app(), database)
+    }
+  }
 }

@@ -16,7 +16,10 @@ import ./review
 import ./state { captain_role, database }
 
 // The only secrets that are read are the join code, to compare it, and the captain's password.
-claim never uses settings.Secret.expose except [accounts.is_join_code, members.add_admin_from_env]
+claim never uses settings.Secret.expose except [
+  accounts.is_join_code,
+  members.add_admin_from_env_with,
+]
 
 // Members come only by joining, and captains only from the settings.
 claim never uses members.sign_up_by_name except [accounts.join]
@@ -24,10 +27,22 @@ claim never uses members.sign_up_and_log_in except [members.sign_up_by_name]
 claim never uses members.sign_up
 claim never uses members.sign_up_with_identity
 claim never uses members.sign_up_as_guest
-claim never uses members.add_account except [members.add_admin_from_env]
-claim never uses members.set_role except [members.add_admin_from_env]
+claim never uses members.add_account except [members.add_admin_from_env_with]
+claim never uses members.add_admin_from_env_with except [accounts.hand_over_if_asked]
+
+// The only other role that's set is an earlier captain's, in the change that adds the new one.
+claim never uses members.set_role except [
+  members.add_admin_from_env_with,
+  accounts.stand_down_all_but,
+]
+
+claim never uses accounts.stand_down_all_but except [accounts.hand_over_if_asked]
 
 fn add_routes(edit router: http.Router<Text>) {
+  // No request sets a role.
+  claim never uses members.set_role
+  claim never uses members.add_admin_from_env_with
+
   accounts.add_routes(edit router)
   notebooks.add_routes(edit router)
   review.add_routes(edit router)
@@ -57,7 +72,7 @@ fn main() {
   // Check the settings first, since opening the data may upgrade it, and that can't be undone.
   http_config.validate(host)
   with saved_state.Store = database.open(), settings.Given = settings.give(join_code) {
-    members.add_admin_from_env("CAPTAIN_NAME", "CAPTAIN_PASSWORD", database)
+    accounts.hand_over_if_asked()
     cores.each(config.core_count(port), _ => {
       http.serve(
         host,

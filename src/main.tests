@@ -4,7 +4,8 @@ import tasks
 import server/access_test { Customer }
 import server/request_search
 import server/scenarios {
-  Reply, TestClient, anonymous, as_user, becomes_true, day, kill, power_loss, start, wait,
+  Reply, TestClient, anonymous, as_user, becomes_true, day, kill, power_loss, start, stored_rows,
+  wait,
 }
 import server/two_worlds
 import ./lines
@@ -545,6 +546,105 @@ test "the captain can't leave, with or without their password, and loses nothing
     wait(1m)  // A removed member's notebooks would be deleted in this time.
     expect captain.get("/notebooks/{notebook}").status() == 200
     expect log_in_captain().get("/review").status() == 200
+  })
+}
+
+fn start_with_captain(name: Str) {
+  start(["CAPTAIN_NAME={name}", "CAPTAIN_PASSWORD={name} password"])
+}
+
+fn review_statuses(clients: [TestClient]) -> List<Int> {
+  clients.map(client => client.get("/review").status())
+}
+
+// Every notebook, entry, decision and library method, as they're saved.
+fn tower_rows() -> List<scenarios.StoredRow> {
+  stored_rows("notebooks") + stored_rows("entries") + stored_rows("library")
+}
+
+test "a handover leaves the old captain a member, and the tower's work as it was" {
+  with_server(() => {
+    (ann, tess) = (sign_up("ann"), log_in_captain())
+    anns = upload(ann, "{plain_bob}\nSlip | 6 | x16.16").text_at("id")
+    method = accept(tess, anns, 1).text_at("id")
+    expect reject(tess, anns, 2).status() == 200
+    own = upload(tess, "Hunt | 4 | x14").text_at("id")
+    expect tess.delete("/me").text_at("error") == "is_captain"
+    expect tess.get("/notebooks/{own}").status() == 200
+    before = tower_rows()
+    expect before.size == 6
+
+    // A member's name makes no account, so it's no handover.
+    start(["CAPTAIN_NAME=ann", "CAPTAIN_PASSWORD=a new password"])
+    expect anonymous().post("/login", "name=ann&password=a+new+password", :form).status() == 401
+    expect review_statuses([log_in("ann"), tess]) == [403, 200]
+
+    start_with_captain("uma")
+    uma = log_in("uma")
+    expect review_statuses([uma, ann]) == [200, 403]
+    expect tower_rows() == before
+    expect names_in(uma.get("/library")) == "Plain Bob"
+    rejected = uma.get("/notebooks/{anns}/entries/2")
+    expect rejected.text_at("status") == "rejected" and rejected.text_at("rejection") == "See me."
+
+    for former in [copy tess, log_in("tess")] {
+      expect former.get("/review").status() == 403
+      expect accept(former, own, 1).status() == 403
+      expect reject(former, own, 1).status() == 403
+      expect former.delete("/library/{method}").status() == 403
+      expect former.delete("/notebooks/{anns}").status() == 403
+      expect former.get("/library").status() == 200
+      expect upload(former, "smudge").status() == 201
+    }
+
+    for name in ["tess", ""] {
+      start_with_captain(name)
+      expect review_statuses([uma, tess]) == [200, 403]
+    }
+
+    expect tess.call("DELETE", "/me", `{"password":"tess password"}`).status() == 204
+    expect becomes_true(1m, () => ann.get("/notebooks").int_at("items.size") == 1)
+    expect ann.get("/notebooks/{anns}").status() == 200
+    expect names_in(ann.get("/library")) == "Plain Bob"
+    refused = uma.delete("/me")
+    expect refused.status() == 409 and refused.text_at("error") == "is_captain"
+  })
+}
+
+test "a start that makes no account changes nobody's role" {
+  with_server(() => {
+    (ann, tess) = (sign_up("ann"), log_in_captain())
+    start_with_captain("uma")
+    uma = log_in("uma")
+    for (name, password) in [
+      ("uma", "a new password"),
+      ("UMA", "a new password"),
+      ("Tess", "tess password"),
+      ("ann", "ann password"),
+      ("", "a new password"),
+      ("not/a/name", "a new password"),
+      ("vic", "short"),
+      ("vic", "password"),
+      ("vic", ""),
+    ] {
+      start(["CAPTAIN_NAME={name}", "CAPTAIN_PASSWORD={password}"])
+      expect review_statuses([uma, tess, ann]) == [200, 403, 403]
+    }
+
+    // A former captain's name is no use even once they've left, or someone else has taken it.
+    expect tess.delete("/me").status() == 204
+    for name in ["tess", "TESS"] {
+      start_with_captain(name)
+      expect uma.get("/review").status() == 200
+    }
+
+    newcomer = sign_up("tess")
+    start_with_captain("tess")
+    expect review_statuses([uma, newcomer]) == [200, 403]
+
+    // A refused password hasn't used up the name.
+    start_with_captain("vic")
+    expect review_statuses([log_in("vic"), uma]) == [200, 403]
   })
 }
 

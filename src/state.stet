@@ -7,6 +7,7 @@ import ./verdicts { Examined }
 import ./course
 import ./cycles
 
+pub const member_role = 0
 pub const captain_role = 1
 
 const max_notebooks_per_member = 100
