@@ -4,8 +4,8 @@ import tasks
 import server/access_test { Customer }
 import server/request_search
 import server/scenarios {
-  Reply, TestClient, anonymous, as_user, becomes_true, day, kill, power_loss, start, stored_rows,
-  wait,
+  Reply, TestClient, anonymous, as_user, becomes_true, day, kill, power_loss, run_command, start,
+  stored_rows, wait,
 }
 import server/two_worlds
 import ./lines
@@ -645,6 +645,85 @@ test "a start that makes no account changes nobody's role" {
     // A refused password hasn't used up the name.
     start_with_captain("vic")
     expect review_statuses([log_in("vic"), uma]) == [200, 403]
+  })
+}
+
+// Saves what the server did before there were handovers, when each new name added a captain.
+fn add_captain_as_before(_program: Str) -> u8 {
+  {
+    with saved_state.Store = database.open() {
+      members.add_admin_from_env("OLD_NAME", "OLD_PASSWORD", database)
+    }
+  } catch _ {
+    return 1
+  }
+
+  0
+}
+
+// The server is started with no CAPTAIN_NAME, on data in which tess and uma are both captains.
+fn with_two_captains(scenario: fn()) {
+  scenarios.run(
+    main,
+    autostart: false,
+    settings: ["JOIN_CODE=look-to"],
+    other_programs: add_captain_as_before,
+    scene: () => {
+      for name in ["tess", "uma"] {
+        added = run_command("OLD_NAME={name} OLD_PASSWORD='{name} password'", program: "old")
+        expect added.exit_code == 0
+      }
+
+      start([])
+      scenario()
+    },
+  )
+}
+
+test "several captains in older data stay until the next handover, which stands them all down" {
+  with_two_captains(() => {
+    (tess, uma) = (log_in("tess"), log_in("uma"))
+    expect review_statuses([tess, uma]) == [200, 200]
+    start_with_captain("uma")
+    expect review_statuses([tess, uma]) == [200, 200]
+    expect tasks.map([copy tess, copy uma], captain => captain.delete("/me").status()) == [409, 409]
+
+    start_with_captain("vic")
+    expect review_statuses([log_in("vic"), tess, uma]) == [200, 403, 403]
+  })
+}
+
+test "whatever fails, a handover happens whole or not at all, and lasts once it's been seen" {
+  set_time_limit(120s)
+  with_two_captains(() => {
+    (tess, uma) = (log_in("tess"), log_in("uma"))
+    notebook = upload(tess, "{plain_bob}\nsmudge").text_at("id")
+    expect accept(uma, notebook, 1).status() == 201 and reject(uma, notebook, 2).status() == 200
+    before = tower_rows()
+
+    early = simulate(() => {
+      start_with_captain("vic")
+      reply = tess.get("/review")
+
+      // Later starts have no name, so that they can't finish what this one left half done.
+      start_with_captain("")
+      reply
+    })
+
+    power_loss()
+    start([])
+    login = anonymous().post("/login", "name=vic&password=vic+password", :form)
+    if login.status() == 200 {
+      expect review_statuses([as_user("vic").with_login(login), tess, uma]) == [200, 403, 403]
+    } else {
+      expect login.status() == 401 and review_statuses([tess, uma]) == [200, 200]
+      expect early.end is not :status(403)
+    }
+
+    // Either way, starting with the name again leaves vic the only captain.
+    start_with_captain("vic")
+    expect review_statuses([log_in("vic"), tess, uma]) == [200, 403, 403]
+    expect tower_rows() == before
   })
 }
 
