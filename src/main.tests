@@ -772,30 +772,40 @@ table Sample | written: Str            | cycle: Int? | is_sound: Bool {
   smudge     | "smudge | 6 | ?"        | none        | false
 }
 
-type Ringer = ann | bo | tess
 type Samples = List<Sample> where 1 <= it.size <= 3
 
-// A number picks one of the entries or methods that there are by then.
+// A number picks one of the ringers, entries or methods that there are by then.
 type Action =
-  | upload(Ringer, Samples)
+  | upload(ringer: u8, Samples)
   | accept(u8)
   | reject(u8)
   | withdraw(u8)
-  | delete(Ringer, u8)
+  | delete(ringer: u8, entry: u8)
+  | start_with_new_name
+  | start_with_name_of(ringer: u8)
   | crash
 
-type Actions = List<Action> where it.size <= 12
+type Actions = List<Action> where it.size <= 16
 
 data ModelEntry {
   notebook: Text,
   line: Int,
-  owner: Ringer,
+  owner: Text,
   sample: Sample,
   is_rejected: Bool = false,
 }
 
 data ModelMethod { id: Text, source: ModelEntry }
-data Model { entries: List<ModelEntry> = [], library: List<ModelMethod> = [] }
+data Ringer { name: Text, client: TestClient }
+
+data Model {
+  ringers: List<Ringer>,
+  captain: Ringer,
+  entries: List<ModelEntry> = [],
+  library: List<ModelMethod> = [],
+}
+
+fn Model.ringer(self, pick: u8) -> Ringer { @ringers[pick % @ringers.size] }
 
 fn ModelEntry.path(self) -> Text { "/notebooks/{@notebook}/entries/{@line}" }
 
@@ -814,14 +824,15 @@ fn Model.is_duplicate(self, entry: ModelEntry) -> Bool {
 }
 
 // Takes the action on both the server and the model, and expects the reply that the model gives.
-fn Model.act(edit self, clients: [TestClient], action: Action) {
-  captain = clients[Int(Ringer.tess)]
+fn Model.act(edit self, action: Action) {
+  captain = copy @captain.client
   match action {
-    :upload(owner, samples) => {
+    :upload(who, samples) => {
+      owner = @ringer(who)
       text = samples.map(sample => sample.written).join("\n")
-      notebook = upload(clients[Int(owner)], text).text_at("id")
+      notebook = upload(owner.client, text).text_at("id")
       for i, sample in samples {
-        @entries.push(ModelEntry { notebook, line: i + 1, owner, sample })
+        @entries.push(ModelEntry { notebook, line: i + 1, owner: owner.name, sample })
       }
     }
     :accept(pick) => if not @entries.is_empty() {
@@ -846,13 +857,21 @@ fn Model.act(edit self, clients: [TestClient], action: Action) {
       method = @library.remove(pick % @library.size)
       expect captain.delete("/library/{method.id}").status() == 204
     }
-    :delete(ringer, pick) => if not @entries.is_empty() {
+    :delete(who, pick) => if not @entries.is_empty() {
+      ringer = @ringer(who)
       entry = copy @entries[pick % @entries.size]
-      may_delete = ringer == entry.owner or ringer == :tess
-      reply = clients[Int(ringer)].delete("/notebooks/{entry.notebook}")
+      may_delete = ringer.name == entry.owner or ringer.name == @captain.name
+      reply = ringer.client.delete("/notebooks/{entry.notebook}")
       expect reply.status() == if may_delete { 204 } else { 403 }
       if may_delete { @entries.retain(other => other.notebook != entry.notebook) }
     }
+    :start_with_new_name => {
+      name = "captain{@ringers.size}"
+      start_with_captain(name)
+      @captain = Ringer { name, client: log_in(name) }
+      @ringers.push(@captain)
+    }
+    :start_with_name_of(who) => start_with_captain(@ringer(who).name)
     :crash => {
       power_loss()
       start([])
@@ -867,7 +886,14 @@ fn paths_in(reply: Reply, list: Str) -> List<Text> {
   })
 }
 
-fn Model.expect_shown(self, captain: TestClient) {
+fn Model.expect_shown(self) {
+  captain = @captain.client
+  expect captain.delete("/me").text_at("error") == "is_captain"
+  for ringer in @ringers {
+    expect ringer.client.get("/review").status()
+      == if ringer.name == @captain.name { 200 } else { 403 }
+  }
+
   for entry in @entries {
     shown = captain.get(entry.path())
     expect shown.text_at("status") == @status(entry)
@@ -916,11 +942,12 @@ test "the server agrees with a plain list of entries and methods" (
 ) {
   set_time_limit(120s)
   with_server(() => {
-    clients = [sign_up("ann"), sign_up("bo"), log_in_captain()]
-    var model = Model {}
-    for action in [Action.upload(:ann, first)] + actions {
-      model.act(clients, action)
-      model.expect_shown(clients[Int(Ringer.tess)])
+    joined = ["ann", "bo"].map(name => Ringer { name, client: sign_up(name) })
+    captain = Ringer { name: "tess", client: log_in_captain() }
+    var model = Model { ringers: joined + [captain], captain }
+    for action in [Action.upload(0, first)] + actions {
+      model.act(action)
+      model.expect_shown()
     }
   })
 }
