@@ -59,6 +59,8 @@ fn log_out(caller: SignedIn<Text>, request: Request) -> Response {
 
 // Ten minutes after logging in, a member has to send their password to do this.
 fn leave(caller: SignedIn<Text>, request: Request) -> Response {
+  claim before members.delete_account(_, leaver) { leaver.role < captain_role }
+
   // Roles only change at a start, so this still holds when the account is deleted.
   if caller.role >= captain_role {
     fail error.conflict("Hand over to a new captain first.", code: "is_captain")
@@ -76,11 +78,28 @@ pub fn hand_over_if_asked() {
     "CAPTAIN_PASSWORD",
     database,
     role: captain_role,
-    on_added: (draft, successor) => stand_down_all_but(edit draft.tx, successor.id),
+    on_added: (draft, successor) => {
+      claim before stand_down_all_but(_, spared_id) { spared_id == successor.id }
+      claim if succeeds { stand_down_all_but returned _ }
+
+      stand_down_all_but(edit draft.tx, successor.id)
+    },
   )
 }
 
 fn stand_down_all_but(edit tx: Tx, successor_id: Str) {
+  // It makes nobody a captain, and leaves the new one alone.
+  claim before members.set_role(_, id, role) { role < captain_role and id != successor_id }
+
+  // It misses no other captain.
+  claim if succeeds {
+    every member in (old tx).members.list().items {
+      member.role < captain_role
+        or member.id == successor_id
+        or members.set_role(id: member.id) returned _
+    }
+  }
+
   for member in tx.members.list().items {
     if member.role >= captain_role and member.id != successor_id {
       // Staff can't lower their equals. What allows this is that whoever runs the server asked.

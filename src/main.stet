@@ -38,6 +38,11 @@ claim never uses members.set_role except [
 
 claim never uses accounts.stand_down_all_but except [accounts.hand_over_if_asked]
 
+// Members go only by leaving, which a captain can't do.
+claim never uses members.delete_account except [accounts.leave]
+claim never uses members.remove_account except [accounts.leave]
+claim never uses members.disable
+
 fn add_routes(edit router: http.Router<Text>) {
   // No request sets a role.
   claim never uses members.set_role
@@ -56,6 +61,10 @@ fn sign_in(request: http.SignInRequest) -> auth.SignIn<Text> {
 
 // HOSTS lists the names that the server answers to, and DATA is the folder for its data.
 fn main() {
+  // A handover comes before any request, and never later.
+  claim before http.serve { accounts.hand_over_if_asked returned _ }
+  claim before accounts.hand_over_if_asked { http.serve never called }
+
   system.private_file_modes()  // so that this machine's other users can't read what it saves
   host = settings.host("HOST") else "127.0.0.1"
   port = settings.port("PORT") else 8080
