@@ -21,6 +21,8 @@
   tokens and notebooks.
 - A start that makes no account changes nobody's role. So saved data that has several captains keeps
   them all until the next handover.
+- A name can't make a captain if a member has it, or if an earlier start gave it to a captain or
+  found it taken. Case doesn't count. Any other name can, even that of a member who has left.
 - A captain's `DELETE /me` gets 409 `is_captain` and deletes nothing, whatever password is sent, and
   even if there's another captain. A former captain can leave like any member.
 - A member is whoever joins with the code, and every member sees every notebook. Members can't be

@@ -648,6 +648,21 @@ test "a start that makes no account changes nobody's role" {
   })
 }
 
+test "a departed member's name makes a captain only if no start has tried it" {
+  with_server(() => {
+    (ann, bo, tess) = (sign_up("ann"), sign_up("bo"), log_in_captain())
+    start_with_captain("ann")
+    expect ann.delete("/me").status() == 204 and bo.delete("/me").status() == 204
+
+    // The slip is still in the settings.
+    start([])
+    expect tess.get("/review").status() == 200
+
+    start_with_captain("bo")
+    expect review_statuses([log_in("bo"), tess, bo]) == [200, 403, 401]
+  })
+}
+
 // Saves what the server did before there were handovers, when each new name added a captain.
 fn add_captain_as_before(_program: Str) -> u8 {
   {
