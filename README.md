@@ -10,9 +10,9 @@ the library.
     JOIN_CODE=look-to CAPTAIN_NAME=tess CAPTAIN_PASSWORD='a long password' tmp/main
 
 It listens on `HOST` and `PORT` (127.0.0.1:8080), and keeps its data in the folder `DATA` (data/).
-Members sign up with `JOIN_CODE`. A captain's account is made once for each `CAPTAIN_NAME`, so a new
-`CAPTAIN_PASSWORD` doesn't change it. If the account is lost or deleted, start the server with a name
-that nobody has had. That adds a captain, and takes nothing from an earlier one.
+A member is whoever signs up with `JOIN_CODE`, and every member sees every notebook. There are two
+limits: members can't be removed by others, and passwords can't be changed. That goes for the captain
+too, whose account is made once, so a new `CAPTAIN_PASSWORD` doesn't change it.
 
     field() { python3 -c "import json, sys; print(json.load(sys.stdin)['$1'])"; }
     url=127.0.0.1:8080
@@ -29,6 +29,25 @@ that nobody has had. That adds a captain, and takes nothing from an earlier one.
     curl $url/library --oauth2-bearer $ann
 
 The example's notebook begins with a blank line, so its first entry is on line 2.
+
+## Handing over the captaincy
+
+Stop the server, and start it with the new captain's name and password:
+
+    JOIN_CODE=look-to CAPTAIN_NAME=uma CAPTAIN_PASSWORD='another long password' tmp/main
+
+That makes their account, and every earlier captain becomes an ordinary member before any request is
+answered. A former captain keeps their account, password and notebooks, and what they accepted or
+rejected stays as it is. A captain can't delete their account until they've handed over.
+
+**The new captain needs a name that nobody has had,** even if they're already a member. With a
+member's name, a former captain's or a password that's refused, the server logs a warning, and starts
+with the captain that it had. So check that the new captain can log in and get `/review`.
+
+A handover is also the cure for a captain's lost or stolen password: hand over to yourself, under a
+new name. A thief then has only a member's rights, over the old account and its notebooks.
+
+Data from before there were handovers may have several captains. They all stay until the next one.
 
 ## Notebooks
 
@@ -53,7 +72,7 @@ An entry's `fault` is `bad_line`, `bad_notation`, `repeats_row` or `too_long`, w
 | Route | Who | What |
 |-|-|-|
 | `POST /join`, `POST /login` | Anyone | Returns a bearer `token`, for `name`, `password` and, to join, `code` |
-| `POST /logout`, `DELETE /me` | Members | Ends the session, or deletes the account and its notebooks |
+| `POST /logout`, `DELETE /me` | Members | Ends the session, or deletes the account and its notebooks. A captain's `DELETE` gets 409 `is_captain` |
 | `POST /notebooks?title=…` | Members | Uploads the body as a notebook |
 | `GET /notebooks`, `/notebooks/:id` | Members | Notebooks, newest first, with counts of faults and duplicates |
 | `GET /notebooks/:id/entries`, `…/:line`, `…/:line/rows` | Members | Its entries, one of them, and that one's rows |
@@ -118,8 +137,17 @@ adds the entry's own method and name, and replaces nothing.
 There, the captain is anyone with the captain's role. That other members lack it is only tested.
 
 **Joining.** `POST /join` signs someone up only after a passed check of the join code, and nothing
-else reads the code. Apart from the captain's account at the start, nothing else calls the server
-library to add a member or set a role. The comparison of the code is only tested.
+else reads the code. Apart from a handover, nothing else calls the server library to add a member or
+set a role. The comparison of the code is only tested.
+
+**The captaincy.** A handover runs before the server takes requests, and no request sets a role. When
+the server library adds a captain, every other captain that it lists is given a lower role, and the
+new one is left alone. Only `DELETE /me` removes an account, and it never asks the library to delete
+a captain's. Nothing disables one.
+
+The rest is only tested: which starts make an account, that old tokens lose the captain's rights,
+that a handover is saved whole or not at all and outlasts a crash, and that it changes no notebook,
+entry, decision or library method.
 
 The proofs are about calls that return. They take the server library's word for who is calling, and
 for what its tables and indexes hold.
@@ -130,5 +158,5 @@ under its own fingerprint, whichever version saved it.
 
 **Only tested,** besides what's named above: writing a method's notation out; an upload's limits; the
 routes' JSON, statuses and who may read; that a stranger can't tell who is a member or what they've
-saved; and crashes, retries and simultaneous requests. Generated uploads, decisions, deletions and
-power losses are also compared with a plain model of the tower.
+saved; and crashes, retries and simultaneous requests. Generated uploads, decisions, deletions,
+handovers and power losses are also compared with a plain model of the tower.
