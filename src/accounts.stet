@@ -60,6 +60,7 @@ fn log_out(caller: SignedIn<Text>, request: Request) -> Response {
 // Ten minutes after logging in, a member has to send their password to do this.
 fn leave(caller: SignedIn<Text>, request: Request) -> Response {
   claim before members.delete_account(_, leaver) { leaver.role < captain_role }
+  claim before members.remove_account { caller.role < captain_role }
 
   // Roles only change at a start, so this still holds when the account is deleted.
   if caller.role >= captain_role {
