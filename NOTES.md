@@ -1,5 +1,12 @@
 # Notes
 
+## Open questions
+- Is a cycle that's written out twice alike the same cycle written once? Here it isn't, since its
+  repetition has other steps, which can make it faulty. A correction removes one and adds the other.
+- Which comes first for a correction that's both stale and refused for its text? Here 404, 403 and
+  `stale` come before the text's 400 or 422 and the quota's 409. Only 413, and the 400 for a revision
+  that isn't an integer or for a bad reason, come earlier.
+
 ## Rules that must always hold
 1. A method in the library never repeats a row before its final return to the start.
 2. No bell moves more than one position in a step, and no bell is lost or rung twice in a row.
@@ -8,12 +15,19 @@
 4. Methods that differ only in where their cycle of steps begins are always flagged as duplicates,
    and methods with different cycles never are.
 5. Only the captain decides what's in the library, and it never holds a method twice.
-6. An upload is saved whole or not at all, and only its owner or the captain can remove it.
+6. An upload or a correction is saved whole or not at all, and only a notebook's owner or the captain
+   can correct or remove it.
 7. After a handover, the new captain is the only captain, whatever tokens anyone holds, and also
    after a crash or a restart.
 8. A tower that has a captain is never left without one.
 9. A handover changes no notebook, entry, decision or library method.
 10. No request sets a role.
+11. A decision stays with the entry that the captain saw. No correction, even a simultaneous one,
+    moves an acceptance or a rejection onto an entry that isn't alike, or takes it from an entry
+    that's kept.
+12. A correction never changes what the library shows. Only the captain's accepting and withdrawing
+    do.
+13. Of two corrections to one revision, at most one is saved.
 
 ## Other rules
 - A start that makes a new captain's account is a handover. Every earlier captain becomes an ordinary
@@ -44,12 +58,19 @@
 - Rows are numbered from 0, which is the starting order.
 - A method that doesn't come round within 100,000 changes is `too_long`, and can't be accepted. Its
   rows are shown that far, with `is_complete` false. That's its fault even if it also repeats a row.
-- An entry is read once, at its upload, and can't be edited. To correct one, upload it again.
+- An entry changes only by a correction of its notebook. Every correction makes a new revision, even
+  if its text is the same. Accepting, rejecting and withdrawing make none.
+- A name's case and inner spaces count toward being alike. An entry that can be read is never alike
+  one that can't.
+- A notebook that was saved before there were corrections has no text of its own until it's corrected.
+  It's shown with each entry's `written` at its line's number, the other lines blank, LF between the
+  lines, and nothing after the last entry.
 - The captain may accept an entry that they rejected. A withdrawn method's entry is pending again.
-- An upload gets 413 if it's over 128 KiB, and 422 if it has no entries, over 1,000 entries, an entry
-  of over 2,000 bytes or over 2,000,000 changes in all. Nothing of it is then saved.
+- An upload or a correction gets 413 if it's over 128 KiB, and 422 if it has no entries, over 1,000
+  entries, an entry of over 2,000 bytes or over 2,000,000 changes in all. Nothing of it is then saved.
 - A title has at most 200 characters, and a rejection's reason 1,000.
-- A member may keep 100 notebooks and 10,000 entries. An upload past that gets 409. The quota doesn't
-  count bytes.
+- A member may keep 100 notebooks and 10,000 entries. An upload or a correction past that gets 409.
+  A correction counts against the notebook's owner, whoever sends it, with the new entries in place of
+  the old. The quota doesn't count bytes.
 - One address may try to join 60 times an hour.
 - Ten minutes after logging in, deleting the account takes its `password`.
