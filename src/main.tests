@@ -161,6 +161,23 @@ test "a title, a line and a name are shown as they were written" {
   })
 }
 
+test "any member gets a notebook's text exactly as it was sent, until it's deleted" {
+  with_server(() => {
+    (ann, bo) = (sign_up("ann"), sign_up("bo"))
+    text = "\u{feff}# \"Tuesday\"\r\n\t{plain_bob} \u{2028}smudge\u{0}\r\n\n"
+    uploaded = upload(ann, text)
+    path = "/notebooks/{uploaded.text_at("id")}"
+    expect uploaded.int_at("revision") == 1 and bo.get("{path}/entries/2").int_at("revision") == 1
+
+    shown = bo.get("{path}/text")
+    expect shown.int_at("revision") == 1 and shown.text_at("text") == text
+    expect anonymous().get("{path}/text").status() == 401
+
+    expect ann.delete(path).status() == 204
+    expect bo.get("{path}/text").status() == 404 and stored_rows("texts").is_empty()
+  })
+}
+
 test "an entry's rows are shown, even if one is repeated" {
   with_server(() => {
     ann = sign_up("ann")
@@ -559,7 +576,7 @@ fn review_statuses(clients: [TestClient]) -> List<Int> {
 
 // Every notebook, entry, decision and library method, as they're saved.
 fn tower_rows() -> List<scenarios.StoredRow> {
-  stored_rows("notebooks") + stored_rows("entries") + stored_rows("library")
+  stored_rows("notebooks") + stored_rows("texts") + stored_rows("entries") + stored_rows("library")
 }
 
 test "a handover leaves the old captain a member, and the tower's work as it was" {
@@ -572,7 +589,7 @@ test "a handover leaves the old captain a member, and the tower's work as it was
     expect tess.delete("/me").text_at("error") == "is_captain"
     expect tess.get("/notebooks/{own}").status() == 200
     before = tower_rows()
-    expect before.size == 6
+    expect before.size == 8
 
     // A member's name makes no account, so it's no handover.
     start(["CAPTAIN_NAME=ann", "CAPTAIN_PASSWORD=a new password"])

@@ -4,7 +4,7 @@ import server/http { Created, Reply, Request, Response, SignedIn }
 import server/verbs { Verbs }
 import ./lines
 import ./state { captain_role, database, Entry, EntryKey, Notebook, State, Title }
-import ./views { EntryView, NotebookView, Page, Paging, RowsView }
+import ./views { EntryView, NotebookView, Page, Paging, RowsView, TextView }
 import ./course
 
 const max_notebook_bytes = 128 << 10
@@ -17,6 +17,7 @@ pub fn add_routes(edit router: http.Router<Text>) {
   router.write("DELETE /notebooks/:id", delete)
   router.read("GET /notebooks", list)
   router.read("GET /notebooks/:id", show)
+  router.read("GET /notebooks/:id/text", show_text)
   router.read("GET /notebooks/:id/entries", list_entries)
   router.read("GET /notebooks/:id/entries/:line", show_entry)
   router.read("GET /notebooks/:id/entries/:line/rows", show_rows)
@@ -34,6 +35,7 @@ fn upload(caller: SignedIn<Text>, request: Request, query: Upload, body: http.Bo
     owner_name = error.found(tx.members.get(tx.user_id)).name
     notebook = Notebook { title: query.title, owner: tx.user_id, owner_name, uploaded_at: tx.now }
     state.notebooks.insert(id, notebook)
+    state.texts.put(id, text)
     state.add_entries(id, found)
     Created(views.of_notebook(state, id, notebook)).respond()
   })
@@ -66,6 +68,12 @@ fn show(_: SignedIn<Text>, request: Request, id: Str) -> NotebookView {
     request,
     state => views.of_notebook(state, id, error.found(state.notebooks.get(id))),
   )
+}
+
+fn show_text(_: SignedIn<Text>, request: Request, id: Str) -> TextView {
+  database.read(request, state => {
+    TextView { revision: error.found(state.notebooks.get(id)).revision, text: state.text_of(id) }
+  })
 }
 
 fn list_entries(_: SignedIn<Text>, request: Request, id: Str, paging: Paging) -> Page<EntryView> {

@@ -17,7 +17,13 @@ const max_entries_per_member = 10_000
 
 pub type Title = Text where 1 <= it.char_count() <= 200
 
-pub data Notebook { title: Title, owner: Text, owner_name: Text, uploaded_at: Moment }
+pub data Notebook {
+  title: Title,
+  owner: Text,
+  owner_name: Text,
+  uploaded_at: Moment,
+  revision: Int = 1,
+}
 
 // An entry's notebook, and its line's number there.
 pub type EntryKey = (Text, Int)
@@ -57,6 +63,9 @@ pub type State {
   pub notebooks: store.Table<Text, Notebook, store.InMemory, NotebookIndexes> = store.Table(),
   pub entries: store.Table<EntryKey, Entry, store.InMemory, EntryIndexes> = store.Table(),
   pub library: store.Table<Text, Accepted, store.InMemory, LibraryIndexes> = store.Table(),
+
+  // Each notebook's text as it was last sent. One from before there were corrections has none.
+  pub texts: store.Table<Text, Text> = store.Table(),
 }
 
 pub State is store.Tables
@@ -102,6 +111,21 @@ fn State.is_within_quota(self, owner: Str) -> Bool {
     and ids.sum(id => @entries.count_under(id)) <= max_entries_per_member
 }
 
+// If the notebook has no text of its own, this writes each entry at its line's number.
+pub fn State.text_of(self, id: Str) -> Text {
+  if @texts.get(id) is some(text) { return text }
+
+  var text = "", last_number = 1
+  for row in @entries.all().under(id) {
+    (_, number) = row.key()
+    text.add("\n".repeat(number - last_number))
+    text.add(row.value().line.written)
+    last_number = number
+  }
+
+  text
+}
+
 pub fn State.add_entries(edit self, id: Str, contents: lines.Contents) {
   claim if (old self).has_true_entries() { @has_true_entries() }
 
@@ -113,13 +137,14 @@ pub fn State.add_entries(edit self, id: Str, contents: lines.Contents) {
 
 pub fn State.remove_notebook(edit self, id: Str) {
   @notebooks.remove(id)
+  @texts.remove(id)
   _ = @entries.remove_range(:under(id))
 }
 
 // Deletes a removed member's notebooks. The server library calls it as that member.
 pub fn State.remove_member(edit self, edit tx: Tx, _member_id: Str) {
   // A new table won't compile until it's listed here. The library belongs to the tower.
-  State { notebooks: _, entries: _, library: _ } = self
+  State { notebooks: _, entries: _, library: _, texts: _ } = self
   for id in @notebooks.all_with_key(it => it.owner, tx.user_id).keys() { @remove_notebook(id) }
 }
 
@@ -159,7 +184,7 @@ pub State is saved_state.Stored {
 
   fn rules(before: State, after: State, edit tx: Tx) {
     // A new table won't compile until it's listed here.
-    State { notebooks, entries, library } = after
+    State { notebooks, entries, library, texts } = after
 
     is_captain = tx.role >= captain_role
     only_captain = library.all_changes(before.library, (_, _, _) => is_captain)
@@ -207,6 +232,18 @@ pub State is saved_state.Stored {
     kept_whole =
       tx.keeps_rule("entries come and go with their notebook", with_notebook and none_left)
     proved require kept_whole
+
+    text_with_notebook = texts.all_changes(before.texts, (id, _, _) => {
+      texts.has(id) == notebooks.has(id) and notebooks.has(id) != before.notebooks.has(id)
+    })
+
+    notebook_with_text =
+      notebooks.all_changes(before.notebooks, (id, _, _) => texts.has(id) == notebooks.has(id))
+    kept_text = tx.keeps_rule(
+      "a text comes and goes with its notebook",
+      text_with_notebook and notebook_with_text,
+    )
+    proved require kept_text
 
     within_quota = notebooks.all_new_values(
       before.notebooks,

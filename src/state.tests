@@ -17,6 +17,7 @@ fn is_allowed(user_id: Str, make_edit: fn(edit State)) -> Bool {
 fn put_notebook(edit state: State, owner: Str, id: Str) {
   uploaded_at = Moment.epoch()
   state.notebooks.put(id, Notebook { title: "Minor", owner, owner_name: owner, uploaded_at })
+  state.texts.put(id, hunt)
   state.entries.put((id, 1), entry(hunt))
 }
 
@@ -68,11 +69,33 @@ test "only its owner or the captain can change a notebook" {
 }
 
 test "entries come and go with their notebook" {
-  expect not is_allowed("ann", state => state.notebooks.remove("n0"))
+  expect not is_allowed("ann", state => {
+    state.notebooks.remove("n0")
+    state.texts.remove("n0")
+  })
+
   expect not is_allowed("ann", state => state.entries.remove(("n0", 1)))
   for key in [("n0", 1), ("n0", 2), ("n1", 1)] {
     expect not is_allowed("ann", state => state.entries.put(key, entry("smudge")))
   }
+}
+
+test "a text comes and goes with its notebook" {
+  expect not is_allowed("ann", state => state.texts.put(each("n0", "n1"), "smudge"))
+  expect not is_allowed("ann", state => state.texts.remove("n0"))
+  expect not is_allowed("ann", state => {
+    state.remove_notebook("n0")
+    state.texts.put("n0", hunt)
+  })
+}
+
+test "a notebook with no text of its own has each entry at its line's number" {
+  var state = State {}
+  for id in ["n0", "n1"] {
+    state.add_entries(id, lines.read_notebook(" a \r\n# b\n\nc\rd\n# e\n"))
+  }
+
+  expect state.text_of("n0") == "a\n\n\nc\nd"
 }
 
 test "a member has at most 100 notebooks" {
@@ -97,4 +120,5 @@ test "a removed member's notebooks are deleted, and nobody else's are" {
   for owner in ["ann", "bo"] { put_notebook(edit state, owner, owner) }
   state.remove_member(edit tx, "ann")
   expect state.notebooks.all().keys() == ["bo"] and state.entries.all().keys() == [("bo", 1)]
+  expect state.texts.all().keys() == ["bo"]
 }

@@ -24,6 +24,7 @@ pub data NotebookView is Json {
   title: Text,
   uploaded_by: Text,
   uploaded_at: Moment,
+  revision: Int,
   counts: Counts,
 }
 
@@ -37,9 +38,11 @@ pub fn of_notebook(state: State, id: Str, notebook: Notebook) -> NotebookView {
     if duplicates.is_duplicate(state, row.key()) { counts.duplicates += 1 }
   }
 
-  Notebook { title, owner_name, uploaded_at, .. } = notebook
-  NotebookView { id, title, uploaded_by: owner_name, uploaded_at, counts }
+  Notebook { title, owner_name, uploaded_at, revision, .. } = notebook
+  NotebookView { id, title, uploaded_by: owner_name, uploaded_at, revision, counts }
 }
+
+pub data TextView is Json { revision: Int, text: Text }
 
 pub data MethodView { bells: Int, notation: Text, steps: Int, changes: Int? }
 pub MethodView is Json { writes_null = true }
@@ -82,6 +85,7 @@ pub data LibraryTwinView { id: Text, name: Text }
 
 pub data EntryView {
   notebook: Text,
+  revision: Int,
   line: Int,
   written: Text,
   name: Text,
@@ -96,11 +100,12 @@ pub data EntryView {
 
 pub EntryView is Json { writes_null = true }
 
-// The view's status, fault and flags are true of the entry that it names. A duplicate's flag always
-// comes with something that it's a duplicate of.
+// The view's revision, status, fault and flags are true of the entry that it names. A duplicate's
+// flag always comes with something that it's a duplicate of.
 pub spec fn EntryView.is_true_in(self, state: State) -> Bool {
   key: EntryKey = (@notebook, @line)
-  (@status is :accepted) == state.is_accepted(key)
+  state.notebooks.row(@notebook)?.revision == @revision
+    and (@status is :accepted) == state.is_accepted(key)
     and (@status is :pending) == state.is_pending(key)
     and (@fault is none) == (state.examined_at(key)?.verdict == :sound)
     and @is_duplicate == duplicates.has_twin(state, key)
@@ -115,8 +120,10 @@ pub fn of_entry(state: State, key: EntryKey, entry: Entry) -> EntryView {
   claim (result.notebook, result.line) == key
   claim if state.holds(key, entry) { result.is_true_in(state) }
 
+  notebook = state.notebooks.get(key.0) else panic("entries come and go with their notebook")
   EntryView {
     notebook: key.0,
+    revision: notebook.revision,
     line: key.1,
     written: entry.line.written,
     name: entry.line.name,
