@@ -33,12 +33,26 @@ fn log_in(name: Str) -> TestClient {
 
 fn log_in_captain() -> TestClient { log_in("tess") }
 
-fn accept(client: TestClient, notebook: Str, line: Int) -> Reply {
-  client.post("/notebooks/{notebook}/entries/{line}/accept", "")
+fn query_for(revision: Int?) -> Text { revision.map(it => "?revision={it}") else "" }
+
+fn accept(client: TestClient, notebook: Str, line: Int, revision: Int? = none) -> Reply {
+  client.post("/notebooks/{notebook}/entries/{line}/accept{query_for(revision)}", "")
 }
 
-fn reject(client: TestClient, notebook: Str, line: Int) -> Reply {
-  client.post("/notebooks/{notebook}/entries/{line}/reject", `{"reason":"See me."}`)
+fn reject(
+  client: TestClient,
+  notebook: Str,
+  line: Int,
+  revision: Int? = none,
+  reason: Str = "See me.",
+) -> Reply {
+  path = "/notebooks/{notebook}/entries/{line}/reject{query_for(revision)}"
+  client.post(path, json.object().put("reason", reason).finish())
+}
+
+fn expect_stale(reply: Reply, current: Int) {
+  expect reply.status() == 409 and reply.text_at("error") == "stale"
+  expect reply.text_at("message") == "The notebook is at revision {current}."
 }
 
 fn upload(member: TestClient, text: Str) -> Reply {
@@ -348,6 +362,28 @@ test "a member sees why an entry was rejected, and the captain can still accept 
     expect reject(captain, notebook, 1).text_at("error") == "already_accepted"
     expect ann.get(path).text_at("status") == "accepted"
     expect ann.get(path).json_at("rejection") == "null"
+  })
+}
+
+test "a decision about another revision is stale, whatever is on its line" {
+  with_server(() => {
+    (ann, captain) = (sign_up("ann"), log_in_captain())
+    id = upload(ann, "{plain_bob}\nsmudge\nHunt | 4 | x14").text_at("id")
+    expect accept(captain, id, 1, 1).status() == 201
+    before = tower_rows()
+    for revision in [2, 0, -1] {
+      for line in 1..=4 {
+        expect_stale(accept(captain, id, line, revision), 1)
+        expect_stale(reject(captain, id, line, revision), 1)
+      }
+    }
+
+    expect accept(ann, id, 3, 2).status() == 403 and reject(ann, id, 3, 2).status() == 403
+    expect accept(captain, "other", 3, 2).status() == 404
+    expect reject(captain, "other", 3, 2).status() == 404
+    expect captain.post("/notebooks/{id}/entries/3/accept?revision=one", "").status() == 400
+    expect tower_rows() == before
+    expect reject(captain, id, 3, 1).status() == 200
   })
 }
 

@@ -4,6 +4,7 @@ import json { Json }
 import server/http { Created, Reply, Request, Response, Staff }
 import server/verbs { Verbs }
 import ./duplicates
+import ./revisions { Seen }
 import ./state { Accepted, database, Entry, EntryKey, Reason, State }
 import ./views { EntryView, Page, Paging }
 
@@ -64,8 +65,16 @@ fn list_pending(
 
 data Rejection is Json { reason: Reason }
 
-fn reject(captain: Staff<Text>, request: Request, id: Str, line: Int, sent: Rejection) -> Response {
+fn reject(
+  captain: Staff<Text>,
+  request: Request,
+  id: Str,
+  line: Int,
+  seen: Seen,
+  sent: Rejection,
+) -> Response {
   database.write(request, captain, (state, _) => {
+    revisions.check_is_current(seen, error.found(state.notebooks.get(id)))
     key: EntryKey = (id, line)
     var entry = error.found(state.entries.get(key))
     if state.status(key, entry) is :accepted { fail already_accepted() }
@@ -75,10 +84,11 @@ fn reject(captain: Staff<Text>, request: Request, id: Str, line: Int, sent: Reje
   })
 }
 
-fn accept(captain: Staff<Text>, request: Request, id: Str, line: Int) -> Response {
+fn accept(captain: Staff<Text>, request: Request, id: Str, line: Int, seen: Seen) -> Response {
   claim before add_to_library(_, key, _) { key == (id, line) }
 
   database.write(request, captain, (state, tx) => {
+    revisions.check_is_current(seen, error.found(state.notebooks.get(id)))
     Created(views.of_accepted(add_to_library(edit state, (id, line), tx.now))).respond()
   })
 }
