@@ -2,7 +2,7 @@
 // faulty line is kept along with its fault, so that it doesn't hold up the others.
 import error
 import unicode
-import ./methods { Bells }
+import ./methods { Bells, Method }
 import ./notation
 import ./verdicts { Examined }
 
@@ -26,6 +26,16 @@ pub spec fn Line.is_true(self) -> Bool {
 }
 
 pub fn Line.is_sound(self) -> Bool { @examined()?.verdict == :sound }
+
+// Two entries are alike if this is the same for both. A method isn't reduced to its cycle here.
+pub type Likeness = unreadable(written: Text) | method(name: Text, method: Method)
+
+pub fn Line.likeness(self) -> Likeness {
+  match @reading {
+    :unreadable(_) => :unreadable(written: @written)
+    :method(examined) => :method(name: @name, method: examined.method)
+  }
+}
 
 pub fn Misreading.message(self) -> Text {
   match self {
