@@ -16,7 +16,7 @@ pub spec fn are_twins(state: State, key: EntryKey, other: EntryKey) -> Bool {
 pub spec fn library_twin(state: State, key: EntryKey) -> Accepted? {
   own = try state.examined_at(key)
   accepted = try state.library.row(own.fingerprint)
-  if accepted.source != key { accepted } else { none }
+  if state.is_source_of(key, accepted) { none } else { accepted }
 }
 
 pub spec fn has_twin(state: State, key: EntryKey) -> Bool {
@@ -42,7 +42,7 @@ pub fn twin_in_library(state: State, key: EntryKey, entry: Entry) -> Accepted? {
 
   :method(examined) = entry.line.reading else return none
   accepted = try state.library.get(examined.fingerprint)
-  if accepted.source == key { none } else { accepted }
+  if accepted.is_from(key, entry) { none } else { accepted }
 }
 
 // Returns the first few of the other entries that have this one's cycle of steps.

@@ -105,8 +105,8 @@ fn add_to_library(edit state: State, key: EntryKey, now: Moment) -> Accepted {
     was.entries.row(key) is some(entry)
       and entry.line.reading == :method(result.examined)
       and result.name == entry.line.name
-      and result.source == key
-      and state.entries.row(key) == some(Entry { line: entry.line })
+      and was.is_source_of(key, result)
+      and state.entries.row(key) == some(Entry { ..entry, rejection: none })
       and state.entries.differs_only_at(was.entries, key)
   }
 
@@ -122,11 +122,19 @@ fn add_to_library(edit state: State, key: EntryKey, now: Moment) -> Accepted {
   :method(examined) = entry.line.reading else fail faulty()
   if examined.verdict is not :sound { fail faulty() }
   if state.library.get(examined.fingerprint) is some(there) {
-    if there.source == key { fail already_accepted() }
+    if there.is_from(key, entry) { fail already_accepted() }
     fail error.conflict("The library already has this cycle of steps.", code: "duplicate")
   }
 
-  accepted = Accepted { name: entry.line.name, examined, source: key, accepted_at: now }
+  origin = entry.origin(key)
+  accepted = Accepted {
+    name: entry.line.name,
+    examined,
+    source: (key.0, origin.line),
+    source_revision: origin.revision,
+    accepted_at: now,
+  }
+
   state.library.insert(examined.fingerprint, accepted)
   state.entries.put(key, Entry { ..entry, rejection: none })
   accepted

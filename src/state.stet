@@ -30,8 +30,20 @@ pub type EntryKey = (Text, Int)
 
 pub type Reason = Text where 1 <= it.char_count() <= 1_000
 
+// The revision that added an entry to its notebook, and its line's number then. It stays the same
+// wherever corrections move the entry, and no other entry in that notebook ever has it.
+pub data Origin { revision: Int, line: Int }
+
 // Whether an entry is accepted isn't saved here, since the library says that.
-pub data Entry { line: Line, rejection: Reason? = none }
+pub data Entry {
+  line: Line,
+  rejection: Reason? = none,
+  added_at: Origin? = none,  // This is none until the notebook is corrected.
+}
+
+pub fn Entry.origin(self, key: EntryKey) -> Origin {
+  @added_at else Origin { revision: 1, line: key.1 }
+}
 
 pub type Status = pending | accepted | rejected
 
@@ -50,8 +62,19 @@ pub NotebookIndexes is store.Indexes<Text, Notebook> {
 }
 
 // A method in the library, whose key is its fingerprint. It's a copy, so it outlasts the notebook
-// that it came from.
-pub data Accepted { name: Text, examined: Examined, source: EntryKey, accepted_at: Moment }
+// that it came from. It names its entry by that one's origin, so a correction never has to edit it.
+pub data Accepted {
+  name: Text,
+  examined: Examined,
+  source: EntryKey,
+  source_revision: Int = 1,
+  accepted_at: Moment,
+}
+
+pub fn Accepted.is_from(self, key: EntryKey, entry: Entry) -> Bool {
+  origin = entry.origin(key)
+  @source.0 == key.0 and @source.1 == origin.line and @source_revision == origin.revision
+}
 
 pub data LibraryIndexes { name: store.Index<Text> }
 
@@ -82,11 +105,17 @@ pub spec fn State.examined_at(self, key: EntryKey) -> Examined? {
   if entry.line.reading is :method(examined) { examined } else { none }
 }
 
+pub spec fn State.is_source_of(self, key: EntryKey, accepted: Accepted) -> Bool {
+  @entries.row(key) is some(entry)
+    and accepted.source.0 == key.0
+    and entry.origin(key) == Origin { revision: accepted.source_revision, line: accepted.source.1 }
+}
+
 // The library has a method that came from this entry.
 pub spec fn State.is_accepted(self, key: EntryKey) -> Bool {
   @examined_at(key) is some(own)
     and @library.row(own.fingerprint) is some(there)
-    and there.source == key
+    and @is_source_of(key, there)
 }
 
 pub spec fn State.is_pending(self, key: EntryKey) -> Bool {
@@ -98,7 +127,9 @@ pub fn State.status(self, key: EntryKey, entry: Entry) -> Status {
     (result is :accepted) == @is_accepted(key) and (result is :pending) == @is_pending(key)
   }
 
-  if entry.line.examined() is some(examined) and @library.get(examined.fingerprint)?.source == key {
+  if entry.line.examined() is some(examined)
+      and @library.get(examined.fingerprint) is some(there)
+      and there.is_from(key, entry) {
     return :accepted
   }
 
@@ -219,7 +250,7 @@ pub State is saved_state.Stored {
     // So a notebook is saved whole, removed whole, and keeps the lines that were uploaded.
     with_notebook = entries.all_changes(before.entries, ((id, _), old_entry, new_entry) => {
       match (old_entry, new_entry) {
-        (some(was), some(now)) => was.line == now.line
+        (some(was), some(now)) => was.line == now.line and was.added_at == now.added_at
         (none, _) => notebooks.has(id) and not before.notebooks.has(id)
         (_, none) => not notebooks.has(id)
       }

@@ -80,6 +80,23 @@ test "entries come and go with their notebook" {
   }
 }
 
+fn entry_from(revision: Int, line: Int, written: Str = hunt) -> Entry {
+  Entry { ..entry(written), added_at: Origin { revision, line } }
+}
+
+test "an entry is accepted by its origin, and not by the line that it's on now" {
+  var state = State {}
+  add_method(edit state, hunt)
+  expect state.status(("n0", 1), entry(hunt)) is :accepted
+  expect state.status(("n0", 5), entry_from(1, 1)) is :accepted
+  expect state.status(("n0", 1), each(entry_from(1, 5), entry_from(2, 1))) is :pending
+  expect state.status(("n1", 1), entry(hunt)) is :pending
+}
+
+test "an entry's origin can't be edited" {
+  expect not is_allowed("captain", state => state.entries.put(("n0", 1), entry_from(1, 2)))
+}
+
 test "a text comes and goes with its notebook" {
   expect not is_allowed("ann", state => state.texts.put(each("n0", "n1"), "smudge"))
   expect not is_allowed("ann", state => state.texts.remove("n0"))
