@@ -190,6 +190,33 @@ fn belongs_in_library(id: Str, accepted: Accepted) -> Bool {
   again.verdict is :sound and again.fingerprint == id
 }
 
+fn is_corrected(before: State, after: State, id: Str) -> Bool {
+  before.notebooks.get(id) is some(was)
+    and after.notebooks.get(id) is some(now)
+    and was.revision != now.revision
+}
+
+// Each of a corrected notebook's entries is added by this revision and isn't rejected, or else has
+// the origin and the rejection of an old one that's alike. An acceptance goes with the origin.
+fn keeps_decisions(before: State, after: State, id: Str, revision: Int) -> Bool {
+  olds = before.entries.all().under(id).to_list()
+  after.entries.all().under(id).to_list().all(((key, now)) => {
+    origin = now.origin(key)
+    (origin == Origin { revision, line: key.1 } and now.rejection is none)
+      or olds.any(((old_key, was)) => {
+        was.origin(old_key) == origin
+          and was.rejection == now.rejection
+          and was.line.likeness() == now.line.likeness()
+      })
+  })
+}
+
+fn adds_only_pending(after: State, id: Str, revision: Int) -> Bool {
+  after.entries.all().under(id).to_list().all(((key, entry)) => {
+    entry.origin(key).revision != revision or after.status(key, entry) is :pending
+  })
+}
+
 // What's saved about each entry is true, and the library has only sound methods, each under its own
 // fingerprint.
 spec fn State.is_valid(self) -> Bool {
@@ -222,8 +249,12 @@ pub State is saved_state.Stored {
     kept_only_captain = tx.keeps_rule("only the captain changes the library", only_captain)
     proved require kept_only_captain
 
-    only_captain_rejects = entries.all_changes(before.entries, (_, old_entry, new_entry) => {
-      is_captain or new_entry is none or new_entry?.rejection == old_entry?.rejection
+    // A correction moves entries to other lines, so its rejections have their own rule below.
+    only_captain_rejects = entries.all_changes(before.entries, ((id, _), old_entry, new_entry) => {
+      is_captain
+        or new_entry is none
+        or new_entry?.rejection == old_entry?.rejection
+        or is_corrected(before, after, id)
     })
 
     kept_only_captain_rejects =
@@ -247,9 +278,37 @@ pub State is saved_state.Stored {
       tx.keeps_rule("only its owner or the captain can change a notebook", only_owner)
     proved require kept_only_owner
 
-    // So a notebook is saved whole, removed whole, and keeps the lines that were uploaded.
+    only_revised = notebooks.all_changes(before.notebooks, (_, old_row, new_row) => {
+      now = new_row else return true
+      was = old_row else return now.revision == 1
+      now == Notebook { ..was, revision: was.revision + 1 }
+    })
+
+    kept_only_revised =
+      tx.keeps_rule("a notebook only changes by going to its next revision", only_revised)
+    proved require kept_only_revised
+
+    decisions_stay = notebooks.all_changes(before.notebooks, (id, old_row, new_row) => {
+      (some(_), some(now)) = (old_row, new_row) else return true
+      keeps_decisions(before, after, id, now.revision)
+        and library.all_changes(before.library, (_, _, _) => false)
+    })
+
+    kept_decisions =
+      tx.keeps_rule("a correction moves no decision, and leaves the library alone", decisions_stay)
+    proved require kept_decisions
+
+    // This isn't proved, since a proof doesn't know that a deleted notebook's id is never reused.
+    added_pending = notebooks.all_changes(before.notebooks, (id, old_row, new_row) => {
+      (some(_), some(now)) = (old_row, new_row) else return true
+      adds_only_pending(after, id, now.revision)
+    })
+
+    tx.guard_rule("the entries that a correction adds are pending", added_pending)
+
+    // So a notebook is saved whole and removed whole, and its lines only change with its revision.
     with_notebook = entries.all_changes(before.entries, ((id, _), old_entry, new_entry) => {
-      match (old_entry, new_entry) {
+      is_corrected(before, after, id) or match (old_entry, new_entry) {
         (some(was), some(now)) => was.line == now.line and was.added_at == now.added_at
         (none, _) => notebooks.has(id) and not before.notebooks.has(id)
         (_, none) => not notebooks.has(id)
@@ -265,7 +324,7 @@ pub State is saved_state.Stored {
     proved require kept_whole
 
     text_with_notebook = texts.all_changes(before.texts, (id, _, _) => {
-      texts.has(id) == notebooks.has(id) and notebooks.has(id) != before.notebooks.has(id)
+      notebooks.get(id)?.revision != before.notebooks.get(id)?.revision
     })
 
     notebook_with_text =
@@ -276,11 +335,10 @@ pub State is saved_state.Stored {
     )
     proved require kept_text
 
-    within_quota = notebooks.all_new_values(
-      before.notebooks,
-      it => it.owner,
-      owner => after.is_within_quota(owner),
-    )
+    within_quota = notebooks.all_changes(before.notebooks, (_, _, new_row) => {
+      notebook = new_row else return true
+      after.is_within_quota(notebook.owner)
+    })
 
     tx.guard_rule(
       "a member's notebooks are within their quota",

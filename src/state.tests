@@ -4,9 +4,17 @@
 // Returns whether the rules let `user_id` make this edit, starting from a State in which Ann has
 // one notebook and the library has one method. The user named "captain" has that role.
 fn is_allowed(user_id: Str, make_edit: fn(edit State)) -> Bool {
-  var before = State {}
-  put_notebook(edit before, "ann", "n0")
-  before.library.put(hunt_id(), accepted_as(hunt))
+  is_allowed_from(first_state(), user_id, make_edit)
+}
+
+fn first_state() -> State {
+  var state = State {}
+  put_notebook(edit state, "ann", "n0")
+  state.library.put(hunt_id(), accepted_as(hunt))
+  state
+}
+
+fn is_allowed_from(before: State, user_id: Str, make_edit: fn(edit State)) -> Bool {
   role = if user_id == "captain" { captain_role } else { 0 }
   var after = copy before, tx = saved_state.fake_tx(user_id, Moment.epoch(), role)
   make_edit(edit after)
@@ -95,6 +103,70 @@ test "an entry is accepted by its origin, and not by the line that it's on now" 
 
 test "an entry's origin can't be edited" {
   expect not is_allowed("captain", state => state.entries.put(("n0", 1), entry_from(1, 2)))
+}
+
+// Takes Ann's notebook to revision 2, with these entries on its first lines.
+fn revise(edit state: State, entries: [Entry]) {
+  _ = state.notebooks.update("n0", it => { it.revision = 2 })
+  state.texts.put("n0", "corrected")
+  _ = state.entries.remove_range(:under("n0"))
+  for i, entry in entries { state.entries.put(("n0", i + 1), entry) }
+}
+
+test "a notebook only changes by going to its next revision, by its owner or the captain" {
+  user = each("ann", "captain", "bo")
+  expect is_allowed(user, state => revise(edit state, [entry(hunt)])) == (user != "bo")
+  expect not is_allowed(user, state => {
+    _ = state.notebooks.update("n0", it => { it.revision = each(0, 3) })
+  })
+
+  expect not is_allowed(user, state => {
+    revise(edit state, [entry(hunt)])
+    _ = state.notebooks.update("n0", it => { it.title = "Major" })
+  })
+
+  expect not is_allowed(user, state => {
+    put_notebook(edit state, user, "n1")
+    _ = state.notebooks.update("n1", it => { it.revision = 2 })
+  })
+}
+
+test "a correction keeps an origin only for an entry that's alike" {
+  user = each("ann", "captain")
+  moved = [entry_from(2, 1, "smudge"), entry_from(1, 1, "Hunt | Minimus | -1")]
+  expect is_allowed(user, state => revise(edit state, moved))
+  for wrong in [entry_from(1, 1, "Hunt | 4 | 14x"), entry_from(1, 2), entry_from(2, 2)] {
+    expect not is_allowed(user, state => revise(edit state, [wrong]))
+  }
+}
+
+test "a correction makes no rejection, and takes none from an entry that's kept" {
+  user = each("ann", "captain")
+  var before = first_state()
+  before.entries.put(("n0", 2), Entry { ..entry("smudge"), rejection: "No." })
+  reasons: List<Reason?> = [none, "No.", "Yes."]
+  for rejection in reasons {
+    kept = Entry { ..entry_from(1, 2, "smudge"), rejection }
+    expect is_allowed_from(before, user, state => revise(edit state, [kept]))
+      == (rejection == "No.")
+    added = Entry { ..entry_from(2, 1, "blot"), rejection }
+    expect is_allowed_from(before, user, state => revise(edit state, [added]))
+      == (rejection is none)
+  }
+}
+
+test "even the captain's correction leaves the library alone" {
+  expect not is_allowed("captain", state => {
+    revise(edit state, [entry(hunt)])
+    state.library.remove(hunt_id())
+  })
+}
+
+test "the entries that a correction adds are pending" {
+  expect is_allowed("ann", state => revise(edit state, [entry_from(2, 1)]))
+  var before = first_state()
+  before.library.put(hunt_id(), Accepted { ..accepted_as(hunt), source_revision: 2 })
+  expect not is_allowed_from(before, "ann", state => revise(edit state, [entry_from(2, 1)]))
 }
 
 test "a text comes and goes with its notebook" {
