@@ -59,6 +59,10 @@ fn upload(member: TestClient, text: Str) -> Reply {
   member.post("/notebooks?title=Practice", text, :text)
 }
 
+fn correct(member: TestClient, notebook: Str, revision: Int?, text: Str) -> Reply {
+  member.put("/notebooks/{notebook}{query_for(revision)}", text, :text)
+}
+
 const plain_bob = "Plain Bob | 6 | x16x16x16,12"
 
 test "an upload's entries are listed with their faults, and survive a crash" {
@@ -428,6 +432,136 @@ test "an entry that's accepted as its notebook is deleted is in the library if t
     }))
 
     expect (statuses, names_in(ann.get("/library"))) is ([201, 204], "Plain Bob") | ([404, 204], "")
+  })
+}
+
+fn expect_corrected(reply: Reply, revision: Int, kept: Int, added: Int, removed: Int) {
+  expect reply.status() == 200 and reply.int_at("revision") == revision
+  expect reply.json_at("correction")
+    == json.object().put("kept", kept).put("added", added).put("removed", removed).finish()
+}
+
+fn statuses_in(client: TestClient, notebook: Str) -> List<Text> {
+  listed = client.get("/notebooks/{notebook}/entries")
+  List.filled_by(listed.int_at("items.size"), i => listed.text_at("items.{i}.status"))
+}
+
+const tuesday = """
+  # Tuesday
+  Plain Bob | 6 | x16x16x16,12
+  Slip | 6 | x16.16
+  Cambridge | 6 | x36x14x12x36x14x55,12
+  """
+
+const tuesday_mended = """
+  Cambridge | 6 | x36x14x12x36x14x56,12
+  Slip | Minor | -1.1
+  Plain Bob | Minor | -1-1-1,2
+  """
+
+const tuesday_reworked = """
+  Cambridge | 6 | x36x14x12x36x14x56,12
+  Slip | 6 | x16
+  Plain Bob | 6 | 12x16x16x16x16x16x
+  """
+
+// Returns the id of ann's notebook, in which line 2 is accepted and line 3 is rejected.
+fn upload_and_review_tuesday(ann: TestClient, tess: TestClient) -> Text {
+  id = upload(ann, tuesday).text_at("id")
+  expect accept(tess, id, 2).status() == 201
+  expect reject(tess, id, 3, reason: "Check this").status() == 200
+  id
+}
+
+fn correct_tuesday_twice(id: Str, ann: TestClient, bo: TestClient, tess: TestClient) {
+  path = "/notebooks/{id}"
+  (uploaded, first_library) = (bo.get(path), bo.get("/library").body)
+
+  expect_corrected(correct(ann, id, 1, tuesday_mended), 2, kept: 2, added: 1, removed: 1)
+  expect statuses_in(bo, id) == ["pending", "rejected", "accepted"]
+  mended = bo.get("{path}/entries")
+  expect mended.json_at("items.0.fault") == "null" and mended.int_at("items.0.revision") == 2
+  expect mended.int_at("items.0.method.changes") == 120
+  expect bo.get("{path}/entries/1/rows").int_at("rows.size") == 121
+  expect tess.get("/review").json_at("items") == "[{mended.json_at("items.0")}]"
+  expect mended.text_at("items.1.rejection") == "Check this"
+  expect mended.text_at("items.2.written") == "Plain Bob | Minor | -1-1-1,2"
+  expect bo.get("{path}/entries/4").status() == 404
+  expect bo.get(path).json_at("counts") == `{"entries":3,"faulty":1,"duplicates":0}`
+  expect bo.get("/library").body == first_library
+
+  before = tower_rows()
+  expect_stale(correct(ann, id, 1, tuesday_mended), 2)
+  expect_stale(accept(tess, id, 1), 2)
+  expect_stale(reject(tess, id, 1, 1), 2)
+  expect_stale(accept(tess, id, 4, 3), 2)
+  for revision in [1, 2] { expect correct(bo, id, revision, tuesday).status() == 403 }
+  empty = correct(ann, id, 2, "# nothing")
+  expect empty.status() == 422 and empty.text_at("error") == "no_entries"
+  expect tower_rows() == before
+  expect bo.get("{path}/text").text_at("text") == tuesday_mended
+  expect accept(tess, id, 1, 2).status() == 201
+
+  second_library = bo.get("/library").body
+  reworked = correct(tess, id, 2, tuesday_reworked)
+  expect_corrected(reworked, 3, kept: 1, added: 2, removed: 2)
+  for field in ["id", "title", "uploaded_by", "uploaded_at"] {
+    expect reworked.json_at(field) == uploaded.json_at(field)
+  }
+
+  for _ in 0..2 {
+    expect statuses_in(bo, id) == ["accepted", "pending", "pending"]
+    listed = bo.get("{path}/entries")
+    expect listed.json_at("items.1.fault") == "null"
+    expect listed.json_at("items.1.rejection") == "null"
+    expect listed.text_at("items.2.same_as_library.name") == "Plain Bob"
+    refused = accept(tess, id, 3, 3)
+    expect refused.status() == 409 and refused.text_at("error") == "duplicate"
+    library_now = bo.get("/library")
+    expect library_now.body == second_library
+    expect library_now.text_at("items.1.method.notation") == "x16x16x16x16x16x12"
+    shown = bo.get("{path}/text")
+    expect shown.int_at("revision") == 3 and shown.text_at("text") == tuesday_reworked
+
+    power_loss()
+    start([])
+  }
+}
+
+test "a notebook is corrected by its owner and by the captain, and keeps its decisions" {
+  with_server(() => {
+    (ann, bo, tess) = (sign_up("ann"), sign_up("bo"), log_in_captain())
+    id = upload_and_review_tuesday(ann, tess)
+    shown = bo.get("/notebooks/{id}/text")
+    expect shown.int_at("revision") == 1 and shown.text_at("text") == tuesday
+    correct_tuesday_twice(id, ann, bo, tess)
+  })
+}
+
+test "of two entries that are alike, the accepted one is kept, and can still be withdrawn" {
+  with_server(() => {
+    (bo, tess) = (sign_up("bo"), log_in_captain())
+    kent = "Kent | 6 | 34x34.16x12x16x12x16,16"
+    id = upload(bo, "{kent}\n{kent}").text_at("id")
+    expect reject(tess, id, 1).status() == 200
+    method = accept(tess, id, 2).text_at("id")
+
+    expect_corrected(correct(bo, id, none, kent), 2, kept: 1, added: 0, removed: 1)
+    expect statuses_in(bo, id) == ["accepted"]
+    expect bo.get("/notebooks/{id}/entries/1").json_at("is_duplicate") == "false"
+    expect tess.delete("/library/{method}").status() == 204
+    expect statuses_in(bo, id) == ["pending"]
+  })
+}
+
+test "a removed entry's decision doesn't come back, even on the line that it had" {
+  with_server(() => {
+    (ann, tess) = (sign_up("ann"), log_in_captain())
+    id = upload_and_review_tuesday(ann, tess)
+    expect_corrected(correct(ann, id, 1, "smudge"), 2, kept: 0, added: 1, removed: 3)
+    expect_corrected(correct(ann, id, 2, tuesday), 3, kept: 0, added: 3, removed: 1)
+    expect statuses_in(ann, id) == ["pending", "pending", "pending"]
+    expect ann.get("/notebooks/{id}/entries/2").text_at("same_as_library.name") == "Plain Bob"
   })
 }
 

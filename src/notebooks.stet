@@ -2,7 +2,9 @@
 import error
 import server/http { Created, Reply, Request, Response, SignedIn }
 import server/verbs { Verbs }
+import ./corrections
 import ./lines
+import ./revisions { Seen }
 import ./state { captain_role, database, Entry, EntryKey, Notebook, State, Title }
 import ./views { EntryView, NotebookView, Page, Paging, RowsView, TextView }
 import ./course
@@ -12,6 +14,7 @@ const max_notebook_bytes = 128 << 10
 pub fn add_routes(edit router: http.Router<Text>) {
   router.with(http.Options { max_body: max_notebook_bytes }, group => {
     group.write("POST /notebooks", upload)
+    group.write("PUT /notebooks/:id", correct)
   })
 
   router.write("DELETE /notebooks/:id", delete)
@@ -25,11 +28,14 @@ pub fn add_routes(edit router: http.Router<Text>) {
 
 data Upload is http.Query { title: Title }
 
-fn upload(caller: SignedIn<Text>, request: Request, query: Upload, body: http.Body) -> Response {
+// Expanding can take a second, so it's done before the change, which other writers wait for.
+fn read_body(request: Request, body: http.Body) -> (Text, lines.Contents) {
   text = body.bytes.utf8() else fail error.bad_request("A notebook has to be UTF-8 text.")
+  (text, request.compute(() => lines.read_notebook(text)))
+}
 
-  // Expanding can take a second, so it's done before the change, which other writers wait for.
-  found = request.compute(() => lines.read_notebook(text))
+fn upload(caller: SignedIn<Text>, request: Request, query: Upload, body: http.Body) -> Response {
+  (text, found) = read_body(request, body)
   database.write(request, caller, (state, tx) => {
     id = tx.new_id()
     owner_name = error.found(tx.members.get(tx.user_id)).name
@@ -39,6 +45,36 @@ fn upload(caller: SignedIn<Text>, request: Request, query: Upload, body: http.Bo
     state.add_entries(id, found)
     Created(views.of_notebook(state, id, notebook)).respond()
   })
+}
+
+fn correct(
+  caller: SignedIn<Text>,
+  request: Request,
+  id: Str,
+  seen: Seen,
+  body: http.Body,
+) -> Response {
+  // A 404, 403 or `stale` comes before a refusal of the text. They aren't checked ahead of every
+  // write, or a saved correction that's repeated with its idempotency key would be called stale.
+  (text, found) = read_body(request, body) catch refusal {
+    check_may_correct(database.state(), id, seen, caller.id, caller.role)
+    fail refusal
+  }
+
+  database.write(request, caller, (state, tx) => {
+    check_may_correct(state, id, seen, tx.user_id, tx.role)
+    correction = corrections.apply(edit state, id, text, found)
+    http.json_of(200, views.of_corrected(state, id, correction))
+  })
+}
+
+fn check_may_correct(state: State, id: Str, seen: Seen, user_id: Str, role: Int) {
+  notebook = error.found(state.notebooks.get(id))
+  if notebook.owner != user_id and role < captain_role {
+    fail error.forbidden("Only its owner or the captain can correct a notebook.")
+  }
+
+  revisions.check_is_current(seen, notebook)
 }
 
 fn delete(caller: SignedIn<Text>, request: Request, id: Str) -> Response {

@@ -1,7 +1,9 @@
 // What the routes send. These types are apart from the stored ones, so that a field isn't sent just
 // because it's saved.
+import format
 import json { Json }
 import server/http
+import ./corrections { Tally }
 import ./course
 import ./duplicates
 import ./lines { Line }
@@ -40,6 +42,13 @@ pub fn of_notebook(state: State, id: Str, notebook: Notebook) -> NotebookView {
 
   Notebook { title, owner_name, uploaded_at, revision, .. } = notebook
   NotebookView { id, title, uploaded_by: owner_name, uploaded_at, revision, counts }
+}
+
+pub data CorrectedView is Json { notebook: format.Flat<NotebookView>, correction: Tally }
+
+pub fn of_corrected(state: State, id: Str, correction: Tally) -> CorrectedView {
+  notebook = state.notebooks.get(id) else panic("a corrected notebook is still there")
+  CorrectedView { notebook: format.Flat(of_notebook(state, id, notebook)), correction }
 }
 
 pub data TextView is Json { revision: Int, text: Text }
