@@ -565,6 +565,124 @@ test "a removed entry's decision doesn't come back, even on the line that it had
   })
 }
 
+test "a correction has an upload's refusals, which come after 404, 403 and stale" {
+  with_server(() => {
+    (ann, bo) = (sign_up("ann"), sign_up("bo"))
+    id = upload(ann, plain_bob).text_at("id")
+    before = tower_rows()
+    for (body, status) in [
+      (concat([[0xff]]), 400),
+      (concat([""]), 422),
+      (concat(["a\n".repeat(1_001)]), 422),
+      (concat(["a".repeat(2_001)]), 422),
+    ] {
+      expect anonymous().call_with_bytes("PUT", "/notebooks/{id}", body).status() == 401
+      expect bo.call_with_bytes("PUT", "/notebooks/other?revision=2", body).status() == 404
+      expect bo.call_with_bytes("PUT", "/notebooks/{id}?revision=2", body).status() == 403
+      expect_stale(ann.call_with_bytes("PUT", "/notebooks/{id}?revision=2", body), 1)
+      expect ann.call_with_bytes("PUT", "/notebooks/{id}", body).status() == status
+    }
+
+    largest = "smudge\n".pad_end(128 << 10, '#')
+    expect correct(ann, id, 1, largest + "#").status() == 413
+    expect correct(ann, "other", 1, plain_bob).status() == 404
+    expect tower_rows() == before
+    expect correct(ann, id, 1, largest).status() == 200
+  })
+}
+
+test "a correction's entries count toward the owner's quota, in place of the old ones" {
+  set_time_limit(120s)
+  with_server(() => {
+    (cy, tess) = (sign_up("cy"), log_in_captain())
+    for _ in 0..9 { expect upload(cy, "smudge\n".repeat(1_000)).status() == 201 }
+    ids = List.filled_by(2, _ => upload(cy, "smudge\n".repeat(500)).text_at("id"))
+    full = correct(cy, ids[0], 1, "blot\n".repeat(500))
+    expect_corrected(full, 2, kept: 0, added: 500, removed: 500)
+
+    for sender in [copy cy, copy tess] {
+      refused = correct(sender, ids[0], 2, "blot\n".repeat(501))
+      expect refused.status() == 409 and refused.contains("10,000 entries")
+      expect cy.get("/notebooks/{ids[0]}/text").text_at("text") == "blot\n".repeat(500)
+      shown = cy.get("/notebooks/{ids[0]}")
+      expect shown.int_at("revision") == 2 and shown.int_at("counts.entries") == 500
+    }
+
+    // Two corrections at the same time can't both have the last place.
+    expect correct(cy, ids[0], 2, "blot\n".repeat(499)).status() == 200
+    statuses = tasks.map_index(2, i => {
+      correct(cy, ids[i], [3, 1][i], "blot\n".repeat(500 + i)).status()
+    })
+
+    expect statuses.sorted() == [200, 409]
+  })
+}
+
+test "of several corrections to one revision at the same time, only one is saved" {
+  with_server(() => {
+    (ann, tess) = (sign_up("ann"), log_in_captain())
+    id = upload(ann, plain_bob).text_at("id")
+    senders = [copy ann, copy ann, copy tess]
+    replies =
+      simulate(only: [], () => tasks.map_index(3, i => correct(senders[i], id, 1, "smudge {i}")))
+    winner = replies.find_where(reply => reply.status() == 200) else panic("none was saved")
+    for i, reply in replies {
+      if i != winner { expect_stale(reply, 2) }
+    }
+
+    shown = ann.get("/notebooks/{id}/text")
+    expect shown.int_at("revision") == 2 and shown.text_at("text") == "smudge {winner}"
+    expect ann.get("/notebooks/{id}/entries/1").text_at("written") == "smudge {winner}"
+  })
+}
+
+test "a decision that's made as its lines are swapped stays with its entry, or is stale" {
+  with_server(() => {
+    (ann, tess) = (sign_up("ann"), log_in_captain())
+    id = upload(ann, "A | 4 | x14\nB | 6 | x16").text_at("id")
+    replies = simulate(only: [], () => tasks.map_index(3, i => match i {
+      0 => accept(tess, id, 1, 1)
+      1 => correct(ann, id, 1, "B | 6 | x16\nA | 4 | x14")
+      else => reject(tess, id, 2, 1)
+    }))
+
+    expect_corrected(replies[1], 2, kept: 2, added: 0, removed: 0)
+    (is_accepted, is_rejected) = (replies[0].status() == 201, replies[2].status() == 200)
+    if not is_accepted { expect_stale(replies[0], 2) }
+    if not is_rejected { expect_stale(replies[2], 2) }
+    expect statuses_in(ann, id) == [
+      if is_rejected { "rejected" } else { "pending" },
+      if is_accepted { "accepted" } else { "pending" },
+    ]
+    expect names_in(ann.get("/library")) == if is_accepted { "A" } else { "" }
+  })
+}
+
+test "whatever fails, a correction is saved whole or not at all, and a retry isn't stale" {
+  set_time_limit(120s)
+  with_server(() => {
+    (ann, tess) = (sign_up("ann"), log_in_captain())
+    id = upload_and_review_tuesday(ann, tess)
+    first_library = ann.get("/library").body
+    with_key = ann.with_header("idempotency-key", "mend")
+    reply = simulate(() => correct(with_key, id, 1, tuesday_mended))
+
+    power_loss()
+    start([])
+    shown = ann.get("/notebooks/{id}/text")
+    if shown.int_at("revision") == 1 {
+      expect reply.end is not :status(200) and shown.text_at("text") == tuesday
+      expect statuses_in(ann, id) == ["accepted", "rejected", "pending"]
+    } else {
+      expect shown.text_at("text") == tuesday_mended
+      expect statuses_in(ann, id) == ["pending", "rejected", "accepted"]
+    }
+
+    expect_corrected(correct(with_key, id, 1, tuesday_mended), 2, kept: 2, added: 1, removed: 1)
+    expect ann.get("/library").body == first_library
+  })
+}
+
 test "a member's 101st notebook is refused, until they delete one" {
   with_server(() => {
     ann = sign_up("ann")
@@ -938,6 +1056,9 @@ fn set_up_member(name: Str) -> Customer {
   notebook = upload(member, text).text_at("id")
   _ = accept(captain, notebook, 1)
   _ = reject(captain, notebook, 3)
+
+  // A second notebook is corrected, so that this one stays at the revision that's the default.
+  _ = correct(member, upload(member, "smudge\nblot").text_at("id"), 1, "blot\n{own}")
   Customer {
     people: [member],
     staff: [captain],
