@@ -9,16 +9,17 @@ import server/scenarios {
 }
 import server/two_worlds
 import ./lines
+import ./older_data
 
 with scenarios
 
-fn with_server(scenario: fn()) {
-  scenarios.run(
-    main,
-    settings: ["JOIN_CODE=look-to", "CAPTAIN_NAME=tess", "CAPTAIN_PASSWORD=tess password"],
-    scenario,
-  )
-}
+const tower_settings: List<Text> = [
+  "JOIN_CODE=look-to",
+  "CAPTAIN_NAME=tess",
+  "CAPTAIN_PASSWORD=tess password",
+]
+
+fn with_server(scenario: fn()) { scenarios.run(main, settings: tower_settings, scenario) }
 
 fn sign_up(name: Str) -> TestClient { as_user(name).with_login(join(name, "look-to")) }
 
@@ -536,6 +537,31 @@ test "a notebook is corrected by its owner and by the captain, and keeps its dec
     expect shown.int_at("revision") == 1 and shown.text_at("text") == tuesday
     correct_tuesday_twice(id, ann, bo, tess)
   })
+}
+
+fn save_tuesday_as_before(_program: Str) -> u8 {
+  older_data.save_reviewed_notebook(tuesday) catch e { panic("{e}") }
+  0
+}
+
+test "a notebook from before there were corrections keeps its decisions, and can be corrected" {
+  scenarios.run(
+    main,
+    autostart: false,
+    settings: tower_settings,
+    other_programs: save_tuesday_as_before,
+    scene: () => {
+      expect run_command("OLD_NAME=ann OLD_PASSWORD='ann password'", program: "old").exit_code == 0
+      start([])  // This hands over to tess, so ann is an ordinary member.
+      (ann, bo, tess) = (log_in("ann"), sign_up("bo"), log_in_captain())
+      id = bo.get("/notebooks").text_at("items.0.id")
+      expect statuses_in(bo, id) == ["accepted", "rejected", "pending"]
+      shown = bo.get("/notebooks/{id}/text")
+      expect shown.int_at("revision") == 1
+      expect shown.text_at("text") == tuesday.trim_prefix("# Tuesday")
+      correct_tuesday_twice(id, ann, bo, tess)
+    },
+  )
 }
 
 test "of two entries that are alike, the accepted one is kept, and can still be withdrawn" {
