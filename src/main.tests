@@ -1110,22 +1110,36 @@ test "no sequence of requests breaks a rule" (seed: request_search.Seed) {
 }
 
 // A model of the tower, which calls none of the server's code. Entries with the same `cycle` are
-// duplicates, and one that can't be read has none.
-table Sample | written: Str            | cycle: Int? | is_sound: Bool {
-  hunt       | "hunt | 4 | x14"        | 1           | true
-  turned     | "turned | Minimus | 1-" | 1           | true
-  twice      | "twice | 4 | x14x14"    | 1           | true
-  wider      | "wider | 6 | x16"       | 2           | true
-  slip       | "slip | 6 | x16.16"     | 3           | false
-  slop       | "slop | 6 | 16x16"      | 3           | false
-  smudge     | "smudge | 6 | ?"        | none        | false
+// duplicates, and one that can't be read has none. Those with the same `kind` are alike.
+table Sample | written: Str            | cycle: Int? | is_sound: Bool | kind: Int {
+  hunt       | "hunt | 4 | x14"        | 1           | true           | 1
+  respelled  | "hunt | Minimus | -1"   | 1           | true           | 1
+  rotated    | "hunt | 4 | 14x"        | 1           | true           | 2
+  turned     | "turned | Minimus | 1-" | 1           | true           | 3
+  twice      | "twice | 4 | x14x14"    | 1           | true           | 4
+  wider      | "wider | 6 | x16"       | 2           | true           | 5
+  slip       | "slip | 6 | x16.16"     | 3           | false          | 6
+  slop       | "slop | 6 | 16x16"      | 3           | false          | 7
+  smudge     | "smudge | 6 | ?"        | none        | false          | 8
 }
 
+fn Sample.method_name(self) -> Text { @written.cut(' ').0 }
+
 type Samples = List<Sample> where 1 <= it.size <= 3
+
+// A line of a correction. Most copy an entry that the notebook has, so that many are kept.
+type NewLine = copied(u8) | doubled(u8) | fresh(Sample)
+data NewLines { first: NewLine, second: NewLine?, third: NewLine? }
+
+fn NewLines.list(self) -> List<NewLine> {
+  [some(@first), @second, @third].filter_map(new_line => new_line)
+}
 
 // A number picks one of the ringers, entries or methods that there are by then.
 type Action =
   | upload(ringer: u8, Samples)
+  | correct(ringer: u8, entry: u8, NewLines)
+  | send_stale(entry: u8)
   | accept(u8)
   | reject(u8)
   | withdraw(u8)
@@ -1137,7 +1151,9 @@ type Action =
 type Actions = List<Action> where it.size <= 16
 
 data ModelEntry {
+  serial: Int,  // This tells it from every other entry that there has been.
   notebook: Text,
+  revision: Int = 1,
   line: Int,
   owner: Text,
   sample: Sample,
@@ -1152,6 +1168,12 @@ data Model {
   captain: Ringer,
   entries: List<ModelEntry> = [],
   library: List<ModelMethod> = [],
+  serials_used: Int = 0,
+}
+
+fn Model.new_serial(edit self) -> Int {
+  @serials_used += 1
+  @serials_used
 }
 
 fn Model.ringer(self, pick: u8) -> Ringer { @ringers[pick % @ringers.size] }
@@ -1159,17 +1181,59 @@ fn Model.ringer(self, pick: u8) -> Ringer { @ringers[pick % @ringers.size] }
 fn ModelEntry.path(self) -> Text { "/notebooks/{@notebook}/entries/{@line}" }
 
 fn ModelEntry.is_twin_of(self, other: ModelEntry) -> Bool {
-  @path() != other.path() and @sample.cycle is not none and @sample.cycle == other.sample.cycle
+  @serial != other.serial and @sample.cycle is not none and @sample.cycle == other.sample.cycle
 }
 
 fn Model.status(self, entry: ModelEntry) -> Text {
-  if @library.any(method => method.source.path() == entry.path()) { return "accepted" }
+  if @library.any(method => method.source.serial == entry.serial) { return "accepted" }
   if entry.is_rejected { "rejected" } else { "pending" }
 }
 
 fn Model.is_duplicate(self, entry: ModelEntry) -> Bool {
   @entries.any(other => other.is_twin_of(entry))
     or @library.any(method => method.source.is_twin_of(entry))
+}
+
+// Sends a correction of this entry's notebook.
+fn Model.correct(edit self, ringer: Ringer, picked: ModelEntry, new_lines: NewLines) {
+  ModelEntry { notebook, revision, owner, .. } = picked
+  olds = @entries.filter(entry => entry.notebook == notebook)
+  var samples = List<Sample>()
+  for new_line in new_lines.list() {
+    match new_line {
+      :copied(pick) => samples.push(olds[pick % olds.size].sample)
+      :doubled(pick) => samples.grow_by(2, olds[pick % olds.size].sample)
+      :fresh(sample) => samples.push(sample)
+    }
+  }
+
+  reply = correct(ringer.client, notebook, revision, samples.map(it => it.written).join("\n"))
+  if ringer.name != owner and ringer.name != @captain.name {
+    expect reply.status() == 403
+    return
+  }
+
+  var left = copy olds
+  for at, entry in reverse olds {
+    kind = entry.sample.kind
+    are_too_few = samples.count(it => it.kind == kind) < left.count(it => it.sample.kind == kind)
+    if are_too_few and @status(entry) != "accepted" { _ = left.remove(at) }
+  }
+
+  var news = List<ModelEntry>(), kept = 0
+  for i, sample in samples {
+    if left.find_where(it => it.sample.kind == sample.kind) is some(at) {
+      news.push(ModelEntry { ..left.remove(at), revision: revision + 1, line: i + 1, sample })
+      kept += 1
+    } else {
+      serial = @new_serial()
+      news.push(ModelEntry { serial, notebook, revision: revision + 1, line: i + 1, owner, sample })
+    }
+  }
+
+  expect_corrected(reply, revision + 1, kept, added: news.size - kept, removed: olds.size - kept)
+  first = @entries.find_where(entry => entry.notebook == notebook) else panic("it has entries")
+  @entries = @entries[..first] + news + @entries[first + olds.size..]
 }
 
 // Takes the action on both the server and the model, and expects the reply that the model gives.
@@ -1181,14 +1245,24 @@ fn Model.act(edit self, action: Action) {
       text = samples.map(sample => sample.written).join("\n")
       notebook = upload(owner.client, text).text_at("id")
       for i, sample in samples {
-        @entries.push(ModelEntry { notebook, line: i + 1, owner: owner.name, sample })
+        serial = @new_serial()
+        @entries.push(ModelEntry { serial, notebook, line: i + 1, owner: owner.name, sample })
       }
+    }
+    :correct(who, pick, new_lines) => if not @entries.is_empty() {
+      @correct(@ringer(who), @entries[pick % @entries.size], new_lines)
+    }
+    :send_stale(pick) => if not @entries.is_empty() {
+      ModelEntry { notebook, revision, line, .. } = @entries[pick % @entries.size]
+      expect_stale(accept(captain, notebook, line, revision - 1), revision)
+      expect_stale(reject(captain, notebook, line, revision - 1), revision)
+      expect_stale(correct(captain, notebook, revision - 1, "blot"), revision)
     }
     :accept(pick) => if not @entries.is_empty() {
       at = pick % @entries.size
       entry = copy @entries[at]
       is_new = @library.all(method => method.source.sample.cycle != entry.sample.cycle)
-      reply = accept(captain, entry.notebook, entry.line)
+      reply = accept(captain, entry.notebook, entry.line, entry.revision)
       expect reply.status() == if entry.sample.is_sound and is_new { 201 } else { 409 }
       if reply.status() == 201 {
         @library.push(ModelMethod { id: reply.text_at("id"), source: entry })
@@ -1198,7 +1272,7 @@ fn Model.act(edit self, action: Action) {
     :reject(pick) => if not @entries.is_empty() {
       at = pick % @entries.size
       is_accepted = @status(@entries[at]) == "accepted"
-      reply = reject(captain, @entries[at].notebook, @entries[at].line)
+      reply = reject(captain, @entries[at].notebook, @entries[at].line, @entries[at].revision)
       expect reply.status() == if is_accepted { 409 } else { 200 }
       if not is_accepted { @entries[at].is_rejected = true }
     }
@@ -1245,6 +1319,8 @@ fn Model.expect_shown(self) {
 
   for entry in @entries {
     shown = captain.get(entry.path())
+    expect shown.int_at("revision") == entry.revision
+    expect shown.text_at("written") == entry.sample.written
     expect shown.text_at("status") == @status(entry)
     expect (shown.json_at("rejection") != "null") == entry.is_rejected
     expect (shown.json_at("fault") == "null") == entry.sample.is_sound
@@ -1254,7 +1330,7 @@ fn Model.expect_shown(self) {
     expect paths_in(shown, "same_as_entries") == twins.first_items(10)
     if @library.first_where(method => method.source.is_twin_of(entry)) is some(method) {
       expect shown.text_at("same_as_library.id") == method.id
-      expect shown.text_at("same_as_library.name") == method.source.sample.name
+      expect shown.text_at("same_as_library.name") == method.source.sample.method_name()
     } else {
       expect shown.json_at("same_as_library") == "null"
     }
@@ -1265,6 +1341,10 @@ fn Model.expect_shown(self) {
   expect notebooks.int_at("items.size") == newest_first.size
   for i, entries in newest_first {
     expect notebooks.text_at("items.{i}.id") == entries[0].notebook
+    expect notebooks.int_at("items.{i}.revision") == entries[0].revision
+    expect notebooks.text_at("items.{i}.uploaded_by") == entries[0].owner
+    expect captain.get("/notebooks/{entries[0].notebook}/text").text_at("text")
+      == entries.map(it => it.sample.written).join("\n")
     expect notebooks.int_at("items.{i}.counts.entries") == entries.size
     expect notebooks.int_at("items.{i}.counts.faulty")
       == entries.count(it => not it.sample.is_sound)
@@ -1278,11 +1358,24 @@ fn Model.expect_shown(self) {
     ("duplicate", pending.filter(it => @is_duplicate(it))),
     ("clean", pending.filter(it => it.sample.is_sound and not @is_duplicate(it))),
   ] {
-    expect paths_in(captain.get("/review?only={only}"), "items") == wanted.map(it => it.path())
+    expect paths_in(captain.get("/review?only={only}&limit=200"), "items")
+      == wanted.map(it => it.path())
   }
 
   expect names_in(captain.get("/library"))
-    == @library.map(it => it.source.sample.name).sorted().join("")
+    == @library.map(it => it.source.sample.method_name()).sorted().join("")
+}
+
+fn expect_agreement(actions: [Action]) {
+  with_server(() => {
+    joined = ["ann", "bo"].map(name => Ringer { name, client: sign_up(name) })
+    captain = Ringer { name: "tess", client: log_in_captain() }
+    var model = Model { ringers: joined + [captain], captain }
+    for action in actions {
+      model.act(action)
+      model.expect_shown()
+    }
+  })
 }
 
 test "the server agrees with a plain list of entries and methods" (
@@ -1290,13 +1383,23 @@ test "the server agrees with a plain list of entries and methods" (
   actions: Actions,
 ) {
   set_time_limit(120s)
-  with_server(() => {
-    joined = ["ann", "bo"].map(name => Ringer { name, client: sign_up(name) })
-    captain = Ringer { name: "tess", client: log_in_captain() }
-    var model = Model { ringers: joined + [captain], captain }
-    for action in [Action.upload(0, first)] + actions {
-      model.act(action)
-      model.expect_shown()
-    }
-  })
+  expect_agreement([Action.upload(0, first)] + actions)
+}
+
+data Round { rejected: u8, accepted: u8, corrected: u8, new_lines: NewLines, withdraws: Bool }
+
+// The test above seldom corrects a notebook that has decisions, so this one does little else.
+test "the server agrees with the model through rounds of decisions and corrections" (
+  first: Samples,
+  rounds: [Round; 5],
+) {
+  set_time_limit(120s)
+  var actions: List<Action> = [:upload(0, first), :upload(0, [:respelled, :slip, :hunt])]
+  for round in rounds {
+    actions.extend([:reject(round.rejected), :accept(round.accepted)])
+    actions.push(:correct(0, round.corrected, round.new_lines))
+    if round.withdraws { actions.push(:withdraw(0)) }
+  }
+
+  expect_agreement(actions)
 }
