@@ -31,6 +31,9 @@ data Login is json.Json { name: Text, password: Text }
 data Session is json.Json { token: Text }
 data Counts { entries: Int, faulty: Int, duplicates: Int }
 data Notebook is json.Json { id: Text, counts: Counts }
+data Tally { kept: Int, added: Int, removed: Int }
+data Corrected is json.Json { correction: Tally }
+data NotebookText is json.Json { text: Text }
 data Accepted is json.Json { id: Text }
 data Rows is json.Json { rows: List<Text>, is_complete: Bool }
 
@@ -39,6 +42,23 @@ fn upload(api: web.Client, text: Str, expected: Counts) -> Text {
   notebook = json.decode<Notebook>(api.request("/notebooks?title=Largest", request).body)
   if notebook.counts != expected { panic("expected {expected}, and got {notebook.counts}") }
   notebook.id
+}
+
+fn correct(api: web.Client, id: Str, revision: Int, text: Str, expected: Tally) {
+  request = web.Request { method: "PUT", body: :bytes("text/plain", text.bytes) }
+  reply = api.request("/notebooks/{id}?revision={revision}", request)
+  tally = json.decode<Corrected>(reply.body).correction
+  if tally != expected { panic("expected {expected}, and got {tally}") }
+  if api.get_json<NotebookText>("/notebooks/{id}/text").text != text { panic("the text differs") }
+}
+
+// Returns 1,000 entries with one name, whose steps only differ at the end. Those are the slowest to
+// pair off.
+fn near_twins(last_step: Str) -> List<Text> {
+  List.filled_by(1_000, i => {
+    ending = i.to_radix(2, 10).replace("0", "x").replace("1", "2.")
+    "A|4|{"x".repeat(104)}{ending}{last_step}"
+  })
 }
 
 fn main() {
@@ -60,6 +80,14 @@ fn main() {
   id = upload(api, endless.repeat(20), Counts { entries: 20, faulty: 20, duplicates: 20 })
   shown = api.get_json<Rows>("/notebooks/{id}/entries/1/rows")
   if shown.rows.size != 100_001 or shown.is_complete { panic("the rows aren't cut at the limit") }
+
+  // Corrections with the most changes, the longest lines, and the most entries to compare.
+  correct(api, id, 1, "\n" + endless.repeat(20), Tally { kept: 20, added: 0, removed: 0 })
+  correct(api, id, 2, crosses.repeat(65), Tally { kept: 0, added: 65, removed: 20 })
+  correct(api, id, 3, near_twins("1").join("\n"), Tally { kept: 0, added: 1_000, removed: 65 })
+  others = near_twins("x")
+  correct(api, id, 4, others.join("\n"), Tally { kept: 0, added: 1_000, removed: 1_000 })
+  correct(api, id, 5, others.reversed().join("\n"), Tally { kept: 1_000, added: 0, removed: 0 })
 
   // A long method that's sound is accepted, and is really on the disk.
   long = upload(api, "Long | 30 | 3THV.1478AJ", Counts { entries: 1, faulty: 0, duplicates: 0 })
