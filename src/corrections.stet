@@ -1,40 +1,197 @@
 // Replaces a notebook's text, and carries the captain's decisions over to the entries that are
 // kept.
+part proofs/corrections
+
 import error
-import ./lines { Contents }
+import ./lines { Contents, Line }
 import ./pairing { Old }
-import ./state { Entry, Origin, State }
+import ./state { Entry, EntryKey, is_kept, Notebook, Origin, State }
+import ./verdicts
 
 pub data Tally { kept: Int, added: Int, removed: Int }
 
+spec fn are_alike(was: State, old_key: EntryKey, now: State, key: EntryKey) -> Bool {
+  was.entries.row(old_key) is some(before)
+    and now.entries.row(key) is some(after)
+    and lines.are_alike(before.line, after.line)
+}
+
 // `contents` is what was read from `text`.
 pub fn apply(edit state: State, id: Str, text: Str, contents: Contents) -> Tally {
-  var notebook = error.found(state.notebooks.get(id))
-  notebook.revision += 1
+  spec was = old state
+  claim succeeds == (was.notebooks.row(id) is not none)
+  claim identical(state.library, was.library)
+  claim if was.has_true_entries() { state.has_true_entries() }
+  claim if was.has_distinct_origins() { state.has_distinct_origins() }
 
-  olds = state.entries.all().under(id).to_list()
-  partners = pairing.pair_off(
-    olds.map(((key, entry)) => {
-      Old { likeness: entry.line.likeness(), is_accepted: state.status(key, entry) is :accepted }
-    }),
-    contents.lines.map(((_, line)) => line.likeness()),
-  )
-
-  _ = state.entries.remove_range(:under(id))
-  for at, (number, line) in contents.lines {
-    entry = if partners[at] is some(position) {
-      (key, kept) = olds[position]
-      Entry { ..kept, line, added_at: kept.origin(key) }
-    } else {
-      Entry { line, added_at: Origin { revision: notebook.revision, line: number } }
-    }
-
-    state.entries.insert((id, number), entry)
+  claim if was.notebooks.row(id) is some(before) {
+    state.notebooks.row(id) is some(after)
+      and after.revision == before.revision + 1
+      and Notebook { ..after, revision: before.revision } == before
+      and state.texts.row(id) is some(saved)
+      and saved == text
   }
 
-  state.notebooks.put(id, notebook)
+  // Nothing of any other notebook changes.
+  claim state.notebooks.differs_only_at(was.notebooks, id)
+    and state.texts.differs_only_at(was.texts, id)
+  claim every key: EntryKey {
+    if key.0 != id { state.entries.row(key) == was.entries.row(key) }
+  }
+
+  // The notebook has just the new lines, each under its own number.
+  claim if succeeds {
+    every (number, line) in contents.lines { state.entries.row((id, number))?.line == line }
+  }
+
+  claim if succeeds {
+    every number: Int {
+      if state.entries.row((id, number)) is some(entry) { contents.lines.has((number, entry.line)) }
+    }
+  }
+
+  // Each entry is added or kept.
+  claim if succeeds and state.notebooks.row(id) is some(revised) {
+    every number: Int {
+      if state.entries.row((id, number)) is not none {
+        state.is_added((id, number), revised.revision)
+          or any old_number: Int { is_kept(was, (id, old_number), state, (id, number)) }
+      }
+    }
+  }
+
+  // An entry that's kept is accepted exactly if it was.
+  claim if succeeds and was.has_true_entries() {
+    every old_number: Int {
+      every number: Int {
+        if is_kept(was, (id, old_number), state, (id, number)) {
+          state.is_accepted((id, number)) == was.is_accepted((id, old_number))
+        }
+      }
+    }
+  }
+
+  // Nobody can shed a decision by having an entry removed, and one that's alike added.
+  claim if succeeds {
+    every old_number: Int {
+      every number: Int {
+        if are_alike(was, (id, old_number), state, (id, number)) {
+          (any other: Int { is_kept(was, (id, old_number), state, (id, other)) })
+            or any other: Int { is_kept(was, (id, other), state, (id, number)) }
+        }
+      }
+    }
+  }
+
+  // An accepted entry is kept if any new one is alike.
+  claim if succeeds and was.has_true_entries() and was.has_distinct_origins() {
+    every old_number: Int {
+      every number: Int {
+        if was.is_accepted((id, old_number))
+            and are_alike(was, (id, old_number), state, (id, number)) {
+          any other: Int { is_kept(was, (id, old_number), state, (id, other)) }
+        }
+      }
+    }
+  }
+
+  notebook = error.found(state.notebooks.get(id))
+  revision = notebook.revision + 1
+
+  olds = state.entries.all().under(id).to_list()
+  candidates = olds.map(((key, entry)) => {
+    Old { likeness: entry.line.likeness(), is_accepted: state.status(key, entry) is :accepted }
+  })
+
+  likenesses = contents.lines.map(((_, line)) => line.likeness())
+  partners = pairing.pair_off(candidates, likenesses)
+
+  news = List.filled_by(partners.size, at => {
+    (number, line) = contents.lines[at]
+    (number, new_entry(number, line, partners[at], olds, revision))
+  })
+
+  replace_entries(edit state, id, news)
+  state.notebooks.put(id, Notebook { ..notebook, revision })
   state.texts.put(id, text)
+
+  prove every at in 0..olds.size { olds[at].0.0 == id and was.holds(olds[at].0, olds[at].1) }
+  prove every at in 0..news.size { state.holds((id, news[at].0), news[at].1) }
+  prove every at in 0..news.size {
+    if partners[at] is some(position) {
+      is_kept(was, olds[position].0, state, (id, news[at].0))
+    } else {
+      state.is_added((id, news[at].0), revision)
+    }
+  }
+
+  prove every number: Int {
+    if state.entries.row((id, number)) is not none {
+      any at in 0..news.size { news[at].0 == number }
+    }
+  }
+
+  prove every old_number: Int {
+    if was.entries.row((id, old_number)) is not none {
+      any position in 0..olds.size { olds[position].0 == (id, old_number) }
+    }
+  }
+
+  prove every position in 0..olds.size {
+    every at in 0..news.size {
+      are_alike(was, olds[position].0, state, (id, news[at].0))
+        == (candidates[position].likeness == likenesses[at])
+    }
+  }
+
+  prove every position in 0..olds.size {
+    if partners.has(some(position)) {
+      any other: Int { is_kept(was, olds[position].0, state, (id, other)) }
+    }
+  }
+
+  prove every position in 0..olds.size {
+    candidates[position].is_accepted == was.is_accepted(olds[position].0)
+  }
+
+  proof one_is_accepted(was, id, olds, candidates)
+  proof origins_differ(was, id, olds, partners, news, revision)
+  prove every old_number: Int {
+    every number: Int {
+      if was.has_true_entries() and is_kept(was, (id, old_number), state, (id, number)) {
+        state.is_accepted((id, number)) == was.is_accepted((id, old_number))
+      }
+    }
+  } by {
+    acceptance_is_kept(was, (id, old_number), state, (id, number))
+  }
 
   kept = partners.count(partner => partner is not none)
   Tally { kept, added: partners.size - kept, removed: olds.size - kept }
+}
+
+fn new_entry(
+  number: Int,
+  line: Line,
+  partner: Int?,
+  olds: [(EntryKey, Entry)],
+  revision: Int,
+) -> Entry {
+  position = partner else return Entry { line, added_at: Origin { revision, line: number } }
+  (key, kept) = olds[position]
+  Entry { ..kept, line, added_at: kept.origin(key) }
+}
+
+fn replace_entries(edit state: State, id: Str, news: [(Int, Entry)]) {
+  claim every (number, entry) in news { state.holds((id, number), entry) }
+  claim every key: EntryKey {
+    if key.0 != id {
+      state.entries.row(key) == (old state).entries.row(key)
+    } else if state.entries.row(key) is some(entry) {
+      news.has((key.1, entry))
+    }
+  }
+
+  _ = state.entries.remove_range(:under(id))
+  for (number, entry) in news { state.entries.insert((id, number), entry) }
 }

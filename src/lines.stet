@@ -37,6 +37,21 @@ pub fn Line.likeness(self) -> Likeness {
   }
 }
 
+pub spec fn are_alike(one: Line, other: Line) -> Bool {
+  match (one.reading, other.reading) {
+    (:method(a), :method(b)) => one.name == other.name
+      and a.method.bells == b.method.bells
+      and a.method.steps == b.method.steps
+    (:unreadable(_), :unreadable(_)) => one.written == other.written
+    else => false
+  }
+}
+
+// Rules share `likeness` with the code, so this says what it means.
+pub proof fn likeness_tells_what_is_alike(one: Line, other: Line) {
+  claim (one.likeness() == other.likeness()) == are_alike(one, other)
+}
+
 pub fn Misreading.message(self) -> Text {
   match self {
     :not_three_parts => "An entry is written as: name | bells | notation."

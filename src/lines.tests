@@ -91,14 +91,14 @@ test "a method is sound, repeats a row or is too long" {
   expect verdict_of(endless) == :too_long
 }
 
-fn are_alike(one: Str, other: Str) -> Bool {
+fn read_alike(one: Str, other: Str) -> Bool {
   read_line(one).likeness() == read_line(other).likeness()
 }
 
 test "entries are alike if they have the same name, bells and steps, however those are spelled" {
   bob = "Bob | 6 | x16x16x16,12"
-  expect are_alike(bob, each("Bob|Minor|-1-1-1,2", "Bob | 6 | x16x16x16x16x16x12"))
-  expect not are_alike(
+  expect read_alike(bob, each("Bob|Minor|-1-1-1,2", "Bob | 6 | x16x16x16x16x16x12"))
+  expect not read_alike(
     bob,
     each(
       "bob | 6 | x16x16x16,12",
@@ -109,12 +109,12 @@ test "entries are alike if they have the same name, bells and steps, however tho
       "Bob | 6 | ?",
     ),
   )
-  expect not are_alike("Swap | 4 | x", "Swap | 5 | 5")
+  expect not read_alike("Swap | 4 | x", "Swap | 5 | 5")
 }
 
 test "entries that can't be read are alike only if they're written the same" {
-  expect are_alike("Bob | 6 | ?", "Bob | 6 | ?")
-  expect not are_alike("Bob | 6 | ?", "Bob | Minor | ?") and not are_alike("smudge", "blot")
+  expect read_alike("Bob | 6 | ?", "Bob | 6 | ?")
+  expect not read_alike("Bob | 6 | ?", "Bob | Minor | ?") and not read_alike("smudge", "blot")
 }
 
 test "a notebook is refused if it's empty or over a limit" {

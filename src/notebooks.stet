@@ -54,6 +54,10 @@ fn correct(
   seen: Seen,
   body: http.Body,
 ) -> Response {
+  claim before corrections.apply(state, corrected, _, _) {
+    corrected == id and state.notebooks.row(id)?.revision == seen.revision
+  }
+
   // A 404, 403 or `stale` comes before a refusal of the text. They aren't checked ahead of every
   // write, or a saved correction that's repeated with its idempotency key would be called stale.
   (text, found) = read_body(request, body) catch refusal {

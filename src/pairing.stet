@@ -3,10 +3,72 @@ import ./lines { Likeness }
 
 pub data Old { likeness: Likeness, is_accepted: Bool }
 
+pub spec fn is_sole_accepted(olds: [Old], position: Int) -> Bool {
+  0 <= position < olds.size and every other in 0..olds.size {
+    if olds[other].likeness == olds[position].likeness {
+      olds[other].is_accepted == (other == position)
+    }
+  }
+}
+
+// `partners` is right for as many of the new entries as it covers.
+pub spec fn are_paired(olds: [Old], news: [Likeness], partners: [Int?]) -> Bool {
+  partners.size <= news.size and every at in 0..partners.size {
+    match partners[at] {
+      // They're alike, and no other new entry has this old one.
+      some(position) => 0 <= position < olds.size
+        and olds[position].likeness == news[at]
+        and every before in 0..at { partners[before] != some(position) }
+      // An entry is only added if earlier ones have all the old ones that are alike.
+      none => every position in 0..olds.size {
+        if olds[position].likeness == news[at] {
+          any before in 0..at { partners[before] == some(position) }
+        }
+      }
+    }
+  }
+}
+
+spec fn is_in_order(olds: [Old], news: [Likeness], partners: [Int?]) -> Bool {
+  every at in 0..partners.size {
+    if partners[at] is some(position) and 0 <= position < olds.size and at < news.size {
+      (olds[position].is_accepted and not news[at + 1..].has(news[at]))
+        or every earlier in 0..position {
+          if olds[earlier].likeness == news[at] {
+            any before in 0..at { partners[before] == some(earlier) }
+          }
+        }
+    }
+  }
+}
+
 // Returns, for each new entry, the position of the old one that it keeps. Both are in line order.
 pub fn pair_off(olds: [Old], news: [Likeness]) -> List<Int?> {
+  claim result.size == news.size and are_paired(olds, news, result)
+
+  // An accepted entry is dropped only if no new one is alike.
+  claim every position in 0..olds.size {
+    if is_sole_accepted(olds, position) and news.has(olds[position].likeness) {
+      result.has(some(position))
+    }
+  }
+
+  // Those that are alike pair off in line order, and only an accepted one goes ahead of its turn.
+  claim is_in_order(olds, news, result)
+
   var partners = List<Int?>(), is_taken = List.filled(olds.size, false)
   for at, likeness in news {
+    invariant partners.size == at
+      and is_taken.size == olds.size
+      and are_paired(olds, news, partners)
+    invariant is_in_order(olds, news, partners)
+    invariant every position in 0..olds.size { is_taken[position] == partners.has(some(position)) }
+    invariant every position in 0..olds.size {
+      if is_sole_accepted(olds, position) and news.has(olds[position].likeness) {
+        is_taken[position] or news[at..].has(olds[position].likeness)
+      }
+    }
+
     partner = partner_for(likeness, news[at + 1..], olds, is_taken)
     if partner is some(position) { is_taken[position] = true }
     partners.push(partner)
@@ -16,6 +78,26 @@ pub fn pair_off(olds: [Old], news: [Likeness]) -> List<Int?> {
 }
 
 fn partner_for(likeness: Likeness, later: [Likeness], olds: [Old], is_taken: [Bool]) -> Int? {
+  require is_taken.size == olds.size
+  claim match result {
+    some(found) =>
+      0 <= found < olds.size and not is_taken[found] and olds[found].likeness == likeness
+    none => every position in 0..olds.size {
+      is_taken[position] or olds[position].likeness != likeness
+    }
+  }
+
+  claim every position in 0..olds.size {
+    if is_sole_accepted(olds, position) and olds[position].likeness == likeness {
+      is_taken[position] or later.has(likeness) or result == some(position)
+    }
+  }
+
+  claim if result is some(found) {
+    (olds[found].is_accepted and not later.has(likeness))
+      or every position in 0..found { is_taken[position] or olds[position].likeness != likeness }
+  }
+
   var first: Int? = none
   for position, earlier in olds {
     if is_taken[position] or earlier.likeness != likeness { continue }

@@ -73,19 +73,31 @@ fn reject(
   seen: Seen,
   sent: Rejection,
 ) -> Response {
+  claim before mark_rejected(state, key, _) {
+    key == (id, line) and state.notebooks.row(id)?.revision == seen.revision
+  }
+
   database.write(request, captain, (state, _) => {
     revisions.check_is_current(seen, error.found(state.notebooks.get(id)))
-    key: EntryKey = (id, line)
-    var entry = error.found(state.entries.get(key))
-    if state.status(key, entry) is :accepted { fail already_accepted() }
-    entry.rejection = sent.reason
-    state.entries.put(key, entry)
-    http.json_of(200, views.of_entry(state, key, entry))
+    entry = mark_rejected(edit state, (id, line), sent.reason)
+    http.json_of(200, views.of_entry(state, (id, line), entry))
   })
 }
 
+fn mark_rejected(edit state: State, key: EntryKey, reason: Reason) -> Entry {
+  claim state.entries.differs_only_at((old state).entries, key)
+
+  var entry = error.found(state.entries.get(key))
+  if state.status(key, entry) is :accepted { fail already_accepted() }
+  entry.rejection = reason
+  state.entries.put(key, entry)
+  entry
+}
+
 fn accept(captain: Staff<Text>, request: Request, id: Str, line: Int, seen: Seen) -> Response {
-  claim before add_to_library(_, key, _) { key == (id, line) }
+  claim before add_to_library(state, key, _) {
+    key == (id, line) and state.notebooks.row(id)?.revision == seen.revision
+  }
 
   database.write(request, captain, (state, tx) => {
     revisions.check_is_current(seen, error.found(state.notebooks.get(id)))

@@ -163,6 +163,11 @@ pub fn State.add_entries(edit self, id: Str, contents: lines.Contents) {
   // Every line is saved, under its own number.
   claim every (number, line) in contents.lines { @holds((id, number), Entry { line }) }
 
+  claim every key: EntryKey {
+    @entries.row(key) == (old self).entries.row(key)
+      or (key.0 == id and @entries.row(key) is some(entry) and entry.added_at is none)
+  }
+
   for (number, line) in contents.lines { @entries.insert((id, number), Entry { line }) }
 }
 
@@ -190,25 +195,71 @@ fn belongs_in_library(id: Str, accepted: Accepted) -> Bool {
   again.verdict is :sound and again.fingerprint == id
 }
 
+// The entry at `key` carries on the one that was at `old_key`, which is alike.
+pub spec fn is_kept(was: State, old_key: EntryKey, now: State, key: EntryKey) -> Bool {
+  was.entries.row(old_key) is some(before)
+    and now.entries.row(key) is some(after)
+    and after.origin(key) == before.origin(old_key)
+    and after.rejection == before.rejection
+    and lines.are_alike(before.line, after.line)
+}
+
+pub spec fn State.is_added(self, key: EntryKey, revision: Int) -> Bool {
+  @entries.row(key) is some(entry)
+    and entry.origin(key) == Origin { revision, line: key.1 }
+    and entry.rejection is none
+}
+
 fn is_corrected(before: State, after: State, id: Str) -> Bool {
   before.notebooks.get(id) is some(was)
     and after.notebooks.get(id) is some(now)
     and was.revision != now.revision
 }
 
-// Each of a corrected notebook's entries is added by this revision and isn't rejected, or else has
-// the origin and the rejection of an old one that's alike. An acceptance goes with the origin.
+// An acceptance goes with an entry's origin, so this covers both kinds of decision.
 fn keeps_decisions(before: State, after: State, id: Str, revision: Int) -> Bool {
+  claim result == every number: Int {
+    if after.entries.row((id, number)) is not none {
+      after.is_added((id, number), revision)
+        or any old_number: Int { is_kept(before, (id, old_number), after, (id, number)) }
+    }
+  }
+
   olds = before.entries.all().under(id).to_list()
-  after.entries.all().under(id).to_list().all(((key, now)) => {
+  for row in after.entries.all().under(id) {
+    invariant every number: Int {
+      if after.entries.row((id, number)) is not none and not _rest.rows_left().has((id, number)) {
+        after.is_added((id, number), revision)
+          or any old_number: Int { is_kept(before, (id, old_number), after, (id, number)) }
+      }
+    }
+
+    (key, now) = (row.key(), row.value())
     origin = now.origin(key)
-    (origin == Origin { revision, line: key.1 } and now.rejection is none)
-      or olds.any(((old_key, was)) => {
-        was.origin(old_key) == origin
-          and was.rejection == now.rejection
-          and was.line.likeness() == now.line.likeness()
-      })
-  })
+    if origin == Origin { revision, line: key.1 } and now.rejection is none { continue }
+
+    prove every at in 0..olds.size {
+      olds[at].0.0 == id
+        and is_kept(before, olds[at].0, after, key)
+          == carries_on(olds[at].0, olds[at].1, origin, now)
+    }
+
+    prove every old_number: Int {
+      if before.entries.row((id, old_number)) is not none {
+        any at in 0..olds.size { olds[at].0 == (id, old_number) }
+      }
+    }
+
+    if not olds.any(((old_key, was)) => carries_on(old_key, was, origin, now)) { return false }
+  }
+
+  true
+}
+
+fn carries_on(old_key: EntryKey, was: Entry, origin: Origin, now: Entry) -> Bool {
+  was.origin(old_key) == origin
+    and was.rejection == now.rejection
+    and was.line.likeness() == now.line.likeness()
 }
 
 fn adds_only_pending(after: State, id: Str, revision: Int) -> Bool {
@@ -217,17 +268,32 @@ fn adds_only_pending(after: State, id: Str, revision: Int) -> Bool {
   })
 }
 
-// What's saved about each entry is true, and the library has only sound methods, each under its own
-// fingerprint.
+// What's saved about each entry is true, each has its own origin, and the library has only sound
+// methods, each under its own fingerprint.
 spec fn State.is_valid(self) -> Bool {
-  @has_true_entries() and every id: Text {
+  @has_true_entries() and @has_distinct_origins() and every id: Text {
     if @library.row(id) is some(accepted) { is_fit_for_library(id, accepted.examined) }
   }
 }
 
-spec fn State.has_true_entries(self) -> Bool {
+pub spec fn State.has_true_entries(self) -> Bool {
   every key: EntryKey {
     if @entries.row(key) is some(entry) { entry.line.is_true() }
+  }
+}
+
+// No origin is shared within a notebook, or is from a revision that's still to come.
+pub spec fn State.has_distinct_origins(self) -> Bool {
+  every key: EntryKey {
+    if @entries.row(key) is some(entry) {
+      @notebooks.row(key.0) is some(notebook)
+        and entry.origin(key).revision <= notebook.revision
+        and every line: Int {
+          if line != key.1 and @entries.row((key.0, line)) is some(other) {
+            other.origin((key.0, line)) != entry.origin(key)
+          }
+        }
+    }
   }
 }
 

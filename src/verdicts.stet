@@ -33,7 +33,13 @@ pub spec fn describes(examined: Examined, rows: [methods.Row]) -> Bool {
 // whenever one is loaded, which would ring every saved entry at each start.
 pub spec fn Examined.is_true(self) -> Bool {
   opaque
-  if examine(@method) returns again { again == self }
+  examine(@method) returns _ and if examine(@method) returns again { again == self }
+}
+
+// So entries that are alike have one fingerprint, under which the library finds either.
+pub proof fn one_finding_per_method(one: Examined, other: Examined) {
+  require one.is_true() and other.is_true() and one.method == other.method
+  claim one == other
 }
 
 pub fn examine(method: Method) -> Examined {
