@@ -6,7 +6,6 @@ import error
 import ./lines { Contents, Line }
 import ./pairing { Old }
 import ./state { Entry, EntryKey, is_kept, Notebook, Origin, State }
-import ./verdicts
 
 pub data Tally { kept: Int, added: Int, removed: Int }
 

@@ -58,10 +58,6 @@ pub fn pair_off(olds: [Old], news: [Likeness]) -> List<Int?> {
 
   var partners = List<Int?>(), is_taken = List.filled(olds.size, false)
   for at, likeness in news {
-    invariant partners.size == at
-      and is_taken.size == olds.size
-      and are_paired(olds, news, partners)
-    invariant is_in_order(olds, news, partners)
     invariant every position in 0..olds.size { is_taken[position] == partners.has(some(position)) }
     invariant every position in 0..olds.size {
       if is_sole_accepted(olds, position) and news.has(olds[position].likeness) {

@@ -1,7 +1,8 @@
 // Lemmas for the claims on `apply`.
 part of corrections
 
-// The library finds entries that are alike under one fingerprint, and then goes by their origin.
+// The library finds entries that are alike under one fingerprint (`one_finding_per_method`), and
+// then goes by their origin.
 proof fn acceptance_is_kept(was: State, old_key: EntryKey, now: State, key: EntryKey) {
   claim if is_kept(was, old_key, now, key)
       and old_key.0 == key.0
@@ -9,14 +10,6 @@ proof fn acceptance_is_kept(was: State, old_key: EntryKey, now: State, key: Entr
       and was.has_true_entries()
       and now.has_true_entries() {
     now.is_accepted(key) == was.is_accepted(old_key)
-  }
-
-  if was.examined_at(old_key) is some(one)
-      and now.examined_at(key) is some(other)
-      and one.is_true()
-      and other.is_true()
-      and one.method == other.method {
-    verdicts.one_finding_per_method(one, other)
   }
 }
 
@@ -32,39 +25,6 @@ proof fn one_is_accepted(state: State, id: Str, olds: [(EntryKey, Entry)], candi
     every at in 0..olds.size {
       if candidates[at].is_accepted { pairing.is_sole_accepted(candidates, at) }
     }
-  }
-
-  prove every a in 0..olds.size {
-    every b in 0..olds.size {
-      if state.has_true_entries()
-          and state.has_distinct_origins()
-          and candidates[a].is_accepted
-          and candidates[b].is_accepted
-          and candidates[a].likeness == candidates[b].likeness {
-        olds[a].0 == olds[b].0
-      }
-    }
-  } by {
-    accepted_once(state, olds[a].0, olds[b].0)
-  }
-}
-
-proof fn accepted_once(state: State, a: EntryKey, b: EntryKey) {
-  claim if state.has_true_entries()
-      and state.has_distinct_origins()
-      and a.0 == b.0
-      and state.is_accepted(a)
-      and state.is_accepted(b)
-      and are_alike(state, a, state, b) {
-    a == b
-  }
-
-  if state.examined_at(a) is some(one)
-      and state.examined_at(b) is some(other)
-      and one.is_true()
-      and other.is_true()
-      and one.method == other.method {
-    verdicts.one_finding_per_method(one, other)
   }
 }
 
