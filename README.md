@@ -2,7 +2,7 @@
 
 An HTTP service for one tower. Members upload notebooks of methods. The service expands each entry
 into its rows and flags the faulty ones and the duplicates, and the captain accepts entries into
-the library.
+the library. A notebook can be corrected without losing the captain's decisions.
 
 ## Running it
 
@@ -29,6 +29,36 @@ too, whose account is made once, so a new `CAPTAIN_PASSWORD` doesn't change it.
     curl $url/library --oauth2-bearer $ann
 
 The example's notebook begins with a blank line, so its first entry is on line 2.
+
+## Correcting a notebook
+
+The review above would show a slip on line 4. Ann fetches her text, mends it and sends it back, with
+the revision that she read. The captain then accepts the line, at the new revision:
+
+    curl "$url/review?only=faulty" --oauth2-bearer $tess     # Slip: "Row 3 repeats row 1."
+    curl -s $url/notebooks/$id/text --oauth2-bearer $ann | field text | sed 's/x16[.]16/x16/' |
+      curl -X PUT "$url/notebooks/$id?revision=1" --oauth2-bearer $ann --data-binary @-
+    # {…, "revision": 2, …, "correction": {"kept": 2, "added": 1, "removed": 1}}
+    curl -X POST "$url/notebooks/$id/entries/4/accept?revision=2" --oauth2-bearer $tess
+
+An old entry and a new one are *alike* if they have exactly the same name, bells and steps, begun at
+the same step, however the bells and steps are spelled. Entries that can't be read are alike if
+they're written the same.
+
+- An old entry is **kept** if a new one is alike. It takes the new line's number and spelling, and
+  keeps its status and any reason for rejection, so Plain Bob above is still accepted. Several that
+  are alike pair off in line order. If there are too few new ones, the last old ones that aren't
+  accepted are dropped first.
+- Every other new entry is **added**, as pending.
+- Every other old one is **removed**, and its decision never comes back. If it was accepted, the
+  library keeps its method, and a new entry with that cycle is a duplicate of it.
+
+A notebook's `revision` is 1 at its upload, and one more after each correction. Correcting, accepting
+and rejecting take `?revision=N`, which is 1 if it's left out. If that isn't the notebook's, the answer
+is 409 `stale`, and nothing changes. Read the notebook again, since its lines may have moved.
+
+A notebook that was saved before there were corrections is at revision 1, and its text has lost its
+comments. Take a backup before upgrading from such a build, which can't open what this one saves.
 
 ## Handing over the captaincy
 
@@ -75,11 +105,13 @@ An entry's `fault` is `bad_line`, `bad_notation`, `repeats_row` or `too_long`, w
 | `POST /logout`, `DELETE /me` | Members | Ends the session, or deletes the account and its notebooks. A captain's `DELETE` gets 409 `is_captain` |
 | `POST /notebooks?title=…` | Members | Uploads the body as a notebook |
 | `GET /notebooks`, `/notebooks/:id` | Members | Notebooks, newest first, with counts of faults and duplicates |
+| `GET /notebooks/:id/text` | Members | Its `revision`, and its `text` exactly as last sent |
+| `PUT /notebooks/:id?revision=…` | Its owner, or the captain | Replaces its text with the body, under an upload's limits |
 | `GET /notebooks/:id/entries`, `…/:line`, `…/:line/rows` | Members | Its entries, one of them, and that one's rows |
 | `DELETE /notebooks/:id` | Its owner, or the captain | Deletes it. The library keeps what was accepted |
 | `GET /review` | The captain | Pending entries, oldest first. Add `?only=faulty`, `duplicate` or `clean` |
-| `POST /notebooks/:id/entries/:line/accept` | The captain | Adds it to the library, or answers 409 `faulty`, `duplicate` or `already_accepted` |
-| `POST /notebooks/:id/entries/:line/reject` | The captain | Rejects it, for `{"reason": "…"}` |
+| `POST /notebooks/:id/entries/:line/accept?revision=…` | The captain | Adds it to the library, or answers 409 `faulty`, `duplicate` or `already_accepted` |
+| `POST /notebooks/:id/entries/:line/reject?revision=…` | The captain | Rejects it, for `{"reason": "…"}` |
 | `GET /library`, `/library/:id`, `…/rows` | Members | Accepted methods by name, one of them, and its rows |
 | `DELETE /library/:id` | The captain | Withdraws a method |
 | `GET /healthz` | Anyone | Says that the server is up |
@@ -116,7 +148,8 @@ Putting those numbers into a reply is only tested.
   entry. Then, and only then, `same_as_library` or `same_as_entries` names one, and all that they name
   have that fingerprint. That they're the ten earliest is only tested.
 - An entry is shown as accepted exactly if the library has its method from that entry, as pending
-  exactly if it's neither accepted nor rejected, and with no fault exactly if it's sound.
+  exactly if it's neither accepted nor rejected, and with no fault exactly if it's sound. The revision
+  that it shows is its notebook's.
 - The review's filter passes an entry exactly if it's pending and of the kind asked for.
 
 Those are about one entry at a time. That a list's pages hold every entry that they should, in
@@ -125,14 +158,33 @@ order, is only tested, and so are a notebook's counts of faults and duplicates.
 **Accepting.** An entry is accepted exactly if it's sound and the library lacks its fingerprint. That
 adds the entry's own method and name, and replaces nothing.
 
+**Corrections.**
+- A correction, an acceptance or a rejection is only made at the revision that was sent. A correction
+  takes the notebook to the next one, so two to one revision can't both be saved.
+- The notebook then has just the lines that were read, and the text that it was given. Its title,
+  owner and time of upload, every other notebook and the library stay as they were.
+- Each entry is either added, with no rejection, or keeps an old one that's alike, and then has its
+  rejection and is accepted exactly if that one was. No old entry is kept twice.
+- An entry is never added while one that's alike is removed, and an accepted entry is kept if any new
+  one is alike.
+- In the pairing, each new entry gets the earliest old one that's alike and still free, except that the
+  last may get an accepted one instead.
+
+What's said there of acceptance, and of being kept once, takes earlier versions' data on trust, as
+below. That the pairing is given the entries in line order is only tested. So are the counts in
+`correction`, the order of refusals, that the lines are read from the text that's saved, and the text
+that `GET /notebooks/:id/text` returns.
+
 **For every route and job that saves:**
 - Every saved verdict and fingerprint is true of its method. The library holds only sound methods,
   each under its own fingerprint, so none is there twice. This proof starts from an empty store, so it
   takes on trust what an earlier version saved.
 - Only the captain changes the library or rejects an entry.
-- A notebook belongs to the member who uploaded it, and only they or the captain can remove it.
-  Its entries come and go with it, and their lines never change. That they're all the entries that
-  were sent is only tested.
+- A notebook belongs to the member who uploaded it, and only they or the captain can correct or
+  remove it. Its text and entries come and go with it, and their lines only change when it goes to its
+  next revision. That they're all the entries that were sent is only tested.
+- A change to the next revision leaves the library alone, and a rejection in it is that of an old
+  entry that's alike, even if the captain makes it.
 
 There, the captain is anyone with the captain's role. That other members lack it is only tested.
 
@@ -152,11 +204,12 @@ entry, decision or library method.
 The proofs are about calls that return. They take the server library's word for who is calling, and
 for what its tables and indexes hold.
 
-**Checked on every change to the data:** a member's quota, which isn't proved, and the rules above
-on who may change what. A method that enters the library is also rung again, and has to be sound and
-under its own fingerprint, whichever version saved it.
+**Checked on every change to the data:** a member's quota and that the entries a correction adds are
+pending, neither of which is proved, and the rules above on who may change what. A method that enters
+the library is also rung again, and has to be sound and under its own fingerprint, whichever version
+saved it.
 
 **Only tested,** besides what's named above: writing a method's notation out; an upload's limits; the
 routes' JSON, statuses and who may read; that a stranger can't tell who is a member or what they've
-saved; and crashes, retries and simultaneous requests. Generated uploads, decisions, deletions,
-handovers and power losses are also compared with a plain model of the tower.
+saved; and crashes, retries and simultaneous requests. Generated uploads, corrections, decisions,
+deletions, handovers and power losses are also compared with a plain model of the tower.
