@@ -1,11 +1,11 @@
 # Notes
 
 ## Open questions
-- Is a cycle that's written out twice alike the same cycle written once? Here it isn't, since its
-  repetition has other steps, which can make it faulty. A correction removes one and adds the other.
-- Which comes first for a correction that's both stale and refused for its text? Here 404, 403 and
-  `stale` come before the text's 400 or 422 and the quota's 409. Only 413, and the 400 for a revision
-  that isn't an integer or for a bad reason, come earlier.
+- Should accepting a whole notebook need its revision? Its ticket names none, but without one a
+  correction could put a method in the library that the captain never read, against rule 11. So it
+  takes `?revision=N` as the other decisions do, and a corrected notebook gets 409 `stale` without it.
+- Should a rejected entry hold back a pending one in its notebook that has the same cycle? Here it
+  doesn't, since a rejection is of one entry. That one stays rejected, and the other is accepted.
 
 ## Rules that must always hold
 1. A method in the library never repeats a row before its final return to the start.
@@ -28,6 +28,11 @@
 12. A correction never changes what the library shows. Only the captain's accepting and withdrawing
     do.
 13. Of two corrections to one revision, at most one is saved.
+14. When a whole notebook is accepted, its methods go into the library all together or not at all,
+    even in a crash.
+15. Accepting a notebook never overrides a rejection.
+16. The answer to accepting a notebook names each of its entries once, and `accepted` has exactly
+    those that the request added to the library.
 
 ## Other rules
 - A start that makes a new captain's account is a handover. Every earlier captain becomes an ordinary
@@ -62,10 +67,18 @@
   if its text is the same. Accepting, rejecting and withdrawing make none.
 - A name's case and inner spaces count toward being alike. An entry that can be read is never alike
   one that can't.
+- A cycle that's written out twice isn't alike the same cycle written once. A correction removes one
+  and adds the other.
+- For a correction, 404, 403 and `stale` come before the text's 400 or 422 and the quota's 409. Only
+  413, and the 400 for a revision that isn't an integer, come earlier. So does a rejection's 400 for
+  a bad reason.
 - A notebook that was saved before there were corrections has no text of its own until it's corrected.
   It's shown with each entry's `written` at its line's number, the other lines blank, LF between the
   lines, and nothing after the last entry.
-- The captain may accept an entry that they rejected. A withdrawn method's entry is pending again.
+- The captain may accept an entry that they rejected, but only singly. A withdrawn method's entry is
+  pending again.
+- A whole notebook is accepted in line order. So of its pending, sound entries that share a cycle,
+  the first is accepted, and the others are skipped as `duplicate`.
 - An upload or a correction gets 413 if it's over 128 KiB, and 422 if it has no entries, over 1,000
   entries, an entry of over 2,000 bytes or over 2,000,000 changes in all. Nothing of it is then saved.
 - A title has at most 200 characters, and a rejection's reason 1,000.
