@@ -40,6 +40,10 @@ fn accept(client: TestClient, notebook: Str, line: Int, revision: Int? = none) -
   client.post("/notebooks/{notebook}/entries/{line}/accept{query_for(revision)}", "")
 }
 
+fn accept_all(client: TestClient, notebook: Str, revision: Int? = none) -> Reply {
+  client.post("/notebooks/{notebook}/accept{query_for(revision)}", "")
+}
+
 fn reject(
   client: TestClient,
   notebook: Str,
@@ -709,6 +713,164 @@ test "whatever fails, a correction is saved whole or not at all, and a retry isn
   })
 }
 
+// Expects a 200 with just these lines in its two lists, and returns the accepted methods' ids.
+fn expect_outcome(reply: Reply, accepted: [Int], skipped: [(Int, Str)]) -> List<Text> {
+  expect reply.status() == 200
+  ids = List.filled_by(accepted.size, i => reply.text_at("accepted.{i}.id"))
+  accepted_items = List.filled_by(accepted.size, i => {
+    json.object().put("line", accepted[i]).put("id", ids[i]).finish()
+  })
+
+  skipped_items = skipped.map(((line, reason)) => {
+    json.object().put("line", line).put("reason", reason).finish()
+  })
+
+  expect reply.body
+    == "\{\"accepted\":[{accepted_items.join(",")}],\"skipped\":[{skipped_items.join(",")}]}"
+  ids
+}
+
+fn library_names(client: TestClient) -> List<Text> {
+  listed = client.get("/library")
+  List.filled_by(listed.int_at("items.size"), i => listed.text_at("items.{i}.name"))
+}
+
+const anns_methods = """
+  # Tuesday
+  Plain Bob | 6 | x16x16x16,12
+  Slip | 6 | x16.16
+  Cambridge | 6 | x36x14x12x36x14x56,12
+  Kent | 6 | 34x34.16x12x16x12x16,16
+  Grandsire | 5 | 3,1.5.1.5.1
+  Smudge | 6 | x55
+  Original | 6 | x16
+  """
+
+const bos_methods = """
+  Bob Minor | 6 | 12x16x16x16x16x16x
+  Stedman | 5 | 3.1.5.3.1.3,1
+  Our Grandsire | 5 | 1.3.1.5.1.5.1.5.1.5
+  """
+
+// Returns `count` entries on 16 bells, each a different single step.
+fn single_steps(count: Int) -> Text {
+  var entries = List<Text>(), pairs = 0
+  while entries.size < count {
+    pairs += 1  // Bit n is set if positions n and n + 1 swap.
+    if (pairs & (pairs >> 1)) != 0 { continue }
+
+    var places = ""
+    for position, symbol in "1234567890ETABCD".char_list() {
+      if (((pairs | (pairs << 1)) >> position) & 1) == 0 { places.push_char(symbol) }
+    }
+
+    entries.push("Step {pairs} | 16 | {places}")
+  }
+
+  entries.join("\n")
+}
+
+test "the captain accepts a notebook's pending, sound entries, and is told why the rest weren't" {
+  set_time_limit(120s)
+  with_server(() => {
+    (ann, bo, tess) = (sign_up("ann"), sign_up("bo"), log_in_captain())
+    anns = upload(ann, anns_methods).text_at("id")
+    bos = upload(bo, bos_methods).text_at("id")
+    expect accept(tess, bos, 1).status() == 201 and accept(tess, anns, 4).status() == 201
+    for line in [5, 7] {
+      expect reject(tess, anns, line, reason: "Not for us").status() == 200
+    }
+
+    reviewed = tower_rows()
+    expect accept_all(ann, anns).status() == 403
+    expect accept_all(anonymous(), anns).status() == 401
+    expect accept_all(tess, "other").status() == 404
+    expect tower_rows() == reviewed and library_names(bo) == ["Bob Minor", "Cambridge"]
+
+    skipped: List<(Int, Str)> = [
+      (2, "duplicate"),
+      (3, "faulty"),
+      (4, "already_accepted"),
+      (5, "rejected"),
+    ]
+    ids = expect_outcome(accept_all(tess, anns), [6, 8], skipped + [(7, "rejected")])
+    for i, (name, changes) in [("Grandsire", 30), ("Original", 12)] {
+      method = bo.get("/library/{ids[i]}")
+      expect method.text_at("name") == name and method.int_at("method.changes") == changes
+    }
+
+    for line in [5, 7] {
+      entry = bo.get("/notebooks/{anns}/entries/{line}")
+      expect entry.text_at("status") == "rejected" and entry.text_at("rejection") == "Not for us"
+    }
+
+    expect paths_in(tess.get("/review"), "items")
+      == [(anns, 2), (anns, 3), (bos, 2), (bos, 3)].map(it => "/notebooks/{it.0}/entries/{it.1}")
+    expect bo.get("/notebooks/{bos}/entries/3").text_at("same_as_library.name") == "Grandsire"
+
+    // A second request finds nothing to accept.
+    accepted_once = tower_rows()
+    skipped_again = skipped + [(6, "already_accepted"), (7, "rejected")]
+    _ = expect_outcome(accept_all(tess, anns), [], skipped_again + [(8, "already_accepted")])
+    expect tower_rows() == accepted_once
+
+    // Withdrawing, and accepting what was rejected, are done singly.
+    expect tess.delete("/library/{ids[1]}").status() == 204
+    expect bo.get("/notebooks/{anns}/entries/8").text_at("status") == "pending"
+    expect expect_outcome(accept_all(tess, anns), [8], skipped_again) == ids[1..]
+    expect accept(tess, anns, 5).status() == 201
+
+    _ = expect_outcome(accept_all(tess, bos), [2], [(1, "already_accepted"), (3, "duplicate")])
+    names: List<Text> = ["Bob Minor", "Cambridge", "Grandsire", "Kent", "Original", "Stedman"]
+    expect library_names(bo) == names
+    expect ann.delete("/notebooks/{anns}").status() == 204 and library_names(bo) == names
+    power_loss()
+    start([])
+    expect library_names(bo) == names
+
+    largest = upload(bo, single_steps(1_000)).text_at("id")
+    many = expect_outcome(accept_all(tess, largest), List.filled_by(1_000, i => i + 1), [])
+    expect Set.of(many).size == 1_000 and all_items(bo, "/library?", 200).size == 1_006
+  })
+}
+
+test "of a notebook's entries that share a cycle, the first that's pending and sound is accepted" {
+  with_server(() => {
+    tess = log_in_captain()
+    text = "A | 3 | 3.1.3.1\nB | 3 | 3.1\nC | 3 | 1.3\nD | 3 | 3.1\nE | 3 | 1.3.1.3\nF | 3 | 1.3"
+    id = upload(tess, text).text_at("id")
+    expect reject(tess, id, 2).status() == 200 and reject(tess, id, 6).status() == 200
+    _ = expect_outcome(
+      accept_all(tess, id),
+      [3],
+      [(1, "faulty"), (2, "rejected"), (4, "duplicate"), (5, "faulty"), (6, "rejected")],
+    )
+    expect library_names(tess) == ["C"]
+    expect statuses_in(tess, id)
+      == ["pending", "rejected", "accepted", "pending", "pending", "rejected"]
+  })
+}
+
+test "a corrected notebook is only accepted at its revision, and its lines are named as they are now" {
+  with_server(() => {
+    (ann, tess) = (sign_up("ann"), log_in_captain())
+    id = upload_and_review_tuesday(ann, tess)
+    expect correct(ann, id, 1, tuesday_mended).status() == 200
+    before = tower_rows()
+    revisions: List<Int?> = [none, 1, 3]
+    for revision in revisions { expect_stale(accept_all(tess, id, revision), 2) }
+    expect accept_all(ann, id, 1).status() == 403 and accept_all(tess, "other", 2).status() == 404
+    expect tess.post("/notebooks/{id}/accept?revision=two", "").status() == 400
+    expect tower_rows() == before
+
+    _ = expect_outcome(accept_all(tess, id, 2), [1], [(2, "rejected"), (3, "already_accepted")])
+
+    // The acceptance goes with its entry through the next correction.
+    expect correct(ann, id, 2, "smudge\n{tuesday_mended}").status() == 200
+    expect statuses_in(ann, id) == ["pending", "accepted", "rejected", "accepted"]
+  })
+}
+
 test "a member's 101st notebook is refused, until they delete one" {
   with_server(() => {
     ann = sign_up("ann")
@@ -1090,6 +1252,7 @@ fn set_up_member(name: Str) -> Customer {
     staff: [captain],
     refused: [
       (member, "GET /review"),
+      (member, "POST /notebooks/:id/accept"),
       (member, "POST /notebooks/:id/entries/*"),
       (member, "DELETE /library/:id"),
     ],

@@ -10,6 +10,7 @@ import ./views { EntryView, Page, Paging }
 
 pub fn add_routes(edit router: http.Router<Text>) {
   router.read("GET /review", list_pending)
+  router.write("POST /notebooks/:id/accept", accept_notebook)
   router.write("POST /notebooks/:id/entries/:line/accept", accept)
   router.write("POST /notebooks/:id/entries/:line/reject", reject)
 }
@@ -150,6 +151,44 @@ fn add_to_library(edit state: State, key: EntryKey, now: Moment) -> Accepted {
   state.library.insert(examined.fingerprint, accepted)
   state.entries.put(key, Entry { ..entry, rejection: none })
   accepted
+}
+
+type SkipReason = already_accepted | rejected | faulty | duplicate
+data AcceptedLine { line: Int, id: Text }
+data SkippedLine { line: Int, reason: SkipReason }
+data Outcome is Json { accepted: List<AcceptedLine> = [], skipped: List<SkippedLine> = [] }
+
+// This takes a revision too, or a correction could slip in a method that the captain hasn't read.
+fn accept_notebook(captain: Staff<Text>, request: Request, id: Str, seen: Seen) -> Response {
+  database.write(request, captain, (state, tx) => {
+    revisions.check_is_current(seen, error.found(state.notebooks.get(id)))
+    http.json_of(200, add_notebook_to_library(edit state, id, tx.now))
+  })
+}
+
+// Each entry is judged by the library as it is by then, so only the first with a cycle gets in.
+fn add_notebook_to_library(edit state: State, id: Str, now: Moment) -> Outcome {
+  var outcome = Outcome {}
+  for (key, entry) in state.entries.all().under(id).to_list() {
+    if reason_to_skip(state, key, entry) is some(reason) {
+      outcome.skipped.push(SkippedLine { line: key.1, reason })
+    } else {
+      added = add_to_library(edit state, key, now)
+      outcome.accepted.push(AcceptedLine { line: key.1, id: added.examined.fingerprint })
+    }
+  }
+
+  outcome
+}
+
+fn reason_to_skip(state: State, key: EntryKey, entry: Entry) -> SkipReason? {
+  match state.status(key, entry) {
+    :accepted => :already_accepted
+    :rejected => :rejected
+    :pending if not entry.line.is_sound() => :faulty
+    :pending if duplicates.twin_in_library(state, key, entry) is not none => :duplicate
+    :pending => none
+  }
 }
 
 fn faulty() -> error.Error {
