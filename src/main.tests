@@ -871,6 +871,92 @@ test "a corrected notebook is only accepted at its revision, and its lines are n
   })
 }
 
+const two_hunts = "A | 4 | x14\nB | 6 | x16"
+
+test "when notebooks are accepted at the same time, just one answer has each method" {
+  with_server(() => {
+    tess = log_in_captain()
+    first = upload(tess, two_hunts).text_at("id")
+    second = upload(tess, "C | 6 | 16x\nD | 4 | 14x").text_at("id")
+    ids = [copy first, copy first, copy second]
+    replies = simulate(only: [], () => tasks.map(ids, id => accept_all(tess, id)))
+    winner = replies.find_where(reply => reply.int_at("accepted.size") > 0) else panic("none won")
+    for i, reply in replies {
+      if i == winner {
+        _ = expect_outcome(reply, [1, 2], [])
+      } else {
+        reason = if ids[i] == ids[winner] { "already_accepted" } else { "duplicate" }
+        _ = expect_outcome(reply, [], [(1, reason), (2, reason)])
+      }
+    }
+
+    expect names_in(tess.get("/library")) == if ids[winner] == first { "AB" } else { "CD" }
+  })
+}
+
+test "a rejection that's made as its notebook is accepted either stands or is refused" {
+  with_server(() => {
+    tess = log_in_captain()
+    id = upload(tess, two_hunts).text_at("id")
+    replies = simulate(only: [], () => tasks.map_index(2, i => {
+      if i == 0 { accept_all(tess, id) } else { reject(tess, id, 2) }
+    }))
+
+    if replies[1].status() == 200 {
+      _ = expect_outcome(replies[0], [1], [(2, "rejected")])
+      expect statuses_in(tess, id) == ["accepted", "rejected"]
+    } else {
+      expect replies[1].text_at("error") == "already_accepted"
+      _ = expect_outcome(replies[0], [1, 2], [])
+      expect statuses_in(tess, id) == ["accepted", "accepted"]
+    }
+  })
+}
+
+test "a correction that's made as its notebook is accepted gets nothing unread into the library" {
+  with_server(() => {
+    (ann, tess) = (sign_up("ann"), log_in_captain())
+    id = upload(ann, two_hunts).text_at("id")
+    replies = simulate(only: [], () => tasks.map_index(2, i => {
+      if i == 0 { accept_all(tess, id) } else { correct(ann, id, 1, "C | 8 | x18\nA | 4 | x14") }
+    }))
+
+    expect_corrected(replies[1], 2, kept: 1, added: 1, removed: 1)
+    if replies[0].status() == 200 {
+      _ = expect_outcome(replies[0], [1, 2], [])
+      expect library_names(ann) == ["A", "B"] and statuses_in(ann, id) == ["pending", "accepted"]
+    } else {
+      expect_stale(replies[0], 2)
+      expect library_names(ann).is_empty() and statuses_in(ann, id) == ["pending", "pending"]
+    }
+  })
+}
+
+test "whatever fails, a notebook's methods are accepted all together or not at all" {
+  set_time_limit(120s)
+  with_server(() => {
+    (ann, tess) = (sign_up("ann"), log_in_captain())
+    id = upload(ann, "{two_hunts}\nC | 8 | x18\nD | 3 | 3.1").text_at("id")
+    expect reject(tess, id, 3).status() == 200
+    with_key = tess.with_header("idempotency-key", "all")
+    reply = simulate(() => accept_all(with_key, id))
+
+    power_loss()
+    start([])
+    if library_names(ann).is_empty() {
+      expect reply.end is not :status(200)
+      expect statuses_in(ann, id) == ["pending", "pending", "rejected", "pending"]
+    } else {
+      expect library_names(ann) == ["A", "B", "D"]
+      expect statuses_in(ann, id) == ["accepted", "accepted", "rejected", "accepted"]
+    }
+
+    // Either way, a retry is told what the request added.
+    _ = expect_outcome(accept_all(with_key, id), [1, 2, 4], [(3, "rejected")])
+    expect library_names(ann) == ["A", "B", "D"]
+  })
+}
+
 test "a member's 101st notebook is refused, until they delete one" {
   with_server(() => {
     ann = sign_up("ann")
@@ -1083,6 +1169,7 @@ test "a handover leaves the old captain a member, and the tower's work as it was
     for former in [copy tess, log_in("tess")] {
       expect former.get("/review").status() == 403
       expect accept(former, own, 1).status() == 403
+      expect accept_all(former, own).status() == 403
       expect reject(former, own, 1).status() == 403
       expect former.delete("/library/{method}").status() == 403
       expect former.delete("/notebooks/{anns}").status() == 403
