@@ -1391,6 +1391,7 @@ type Action =
   | correct(ringer: u8, entry: u8, NewLines)
   | send_stale(entry: u8)
   | accept(u8)
+  | accept_all(ringer: u8, entry: u8)
   | reject(u8)
   | withdraw(u8)
   | delete(ringer: u8, entry: u8)
@@ -1486,6 +1487,33 @@ fn Model.correct(edit self, ringer: Ringer, picked: ModelEntry, new_lines: NewLi
   @entries = @entries[..first] + news + @entries[first + olds.size..]
 }
 
+// Asks for the whole of this entry's notebook to be accepted.
+fn Model.accept_all(edit self, ringer: Ringer, picked: ModelEntry) {
+  reply = accept_all(ringer.client, picked.notebook, picked.revision)
+  if ringer.name != @captain.name {
+    expect reply.status() == 403
+    return
+  }
+
+  var accepted = List<Int>(), skipped = List<(Int, Str)>()
+  for entry in @entries.filter(it => it.notebook == picked.notebook) {
+    if @status(entry) == "accepted" {
+      skipped.push((entry.line, "already_accepted"))
+    } else if entry.is_rejected {
+      skipped.push((entry.line, "rejected"))
+    } else if not entry.sample.is_sound {
+      skipped.push((entry.line, "faulty"))
+    } else if @library.any(method => method.source.sample.cycle == entry.sample.cycle) {
+      skipped.push((entry.line, "duplicate"))
+    } else {
+      @library.push(ModelMethod { id: reply.text_at("accepted.{accepted.size}.id"), source: entry })
+      accepted.push(entry.line)
+    }
+  }
+
+  _ = expect_outcome(reply, accepted, skipped)
+}
+
 // Takes the action on both the server and the model, and expects the reply that the model gives.
 fn Model.act(edit self, action: Action) {
   captain = copy @captain.client
@@ -1505,6 +1533,7 @@ fn Model.act(edit self, action: Action) {
     :send_stale(pick) => if not @entries.is_empty() {
       ModelEntry { notebook, revision, line, .. } = @entries[pick % @entries.size]
       expect_stale(accept(captain, notebook, line, revision - 1), revision)
+      expect_stale(accept_all(captain, notebook, revision - 1), revision)
       expect_stale(reject(captain, notebook, line, revision - 1), revision)
       expect_stale(correct(captain, notebook, revision - 1, "blot"), revision)
     }
@@ -1518,6 +1547,9 @@ fn Model.act(edit self, action: Action) {
         @library.push(ModelMethod { id: reply.text_at("id"), source: entry })
         @entries[at].is_rejected = false
       }
+    }
+    :accept_all(who, pick) => if not @entries.is_empty() {
+      @accept_all(@ringer(who), @entries[pick % @entries.size])
     }
     :reject(pick) => if not @entries.is_empty() {
       at = pick % @entries.size
@@ -1647,6 +1679,23 @@ test "the server agrees with the model through rounds of decisions and correctio
   var actions: List<Action> = [:upload(0, first), :upload(0, [:respelled, :slip, :hunt])]
   for round in rounds {
     actions.extend([:reject(round.rejected), :accept(round.accepted)])
+    actions.push(:correct(0, round.corrected, round.new_lines))
+    if round.withdraws { actions.push(:withdraw(0)) }
+  }
+
+  expect_agreement(actions)
+}
+
+// Nor does it often have the captain accept a whole notebook that has decisions.
+test "the server agrees with the model when whole notebooks are accepted between decisions" (
+  first: Samples,
+  rounds: [Round; 3],
+) {
+  set_time_limit(120s)
+  captain: u8 = 2
+  var actions: List<Action> = [:upload(0, first), :upload(0, [:turned, :slip, :wider])]
+  for round in rounds {
+    actions.extend([:reject(round.rejected), :accept_all(captain, round.accepted)])
     actions.push(:correct(0, round.corrected, round.new_lines))
     if round.withdraws { actions.push(:withdraw(0)) }
   }
