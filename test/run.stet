@@ -35,6 +35,8 @@ data Tally { kept: Int, added: Int, removed: Int }
 data Corrected is json.Json { correction: Tally }
 data NotebookText is json.Json { text: Text }
 data Accepted is json.Json { id: Text }
+data Skipped { reason: Text }
+data Outcome is json.Json { accepted: List<Accepted>, skipped: List<Skipped> }
 data Rows is json.Json { rows: List<Text>, is_complete: Bool }
 
 fn upload(api: web.Client, text: Str, expected: Counts) -> Text {
@@ -59,6 +61,37 @@ fn near_twins(last_step: Str) -> List<Text> {
     ending = i.to_radix(2, 10).replace("0", "x").replace("1", "2.")
     "A|4|{"x".repeat(104)}{ending}{last_step}"
   })
+}
+
+fn accept_all(api: web.Client, id: Str, accepted: Int, already_accepted: Int) {
+  reply = api.request("/notebooks/{id}/accept", web.Request { method: "POST" })
+  outcome = json.decode<Outcome>(reply.body)
+  if outcome.accepted.size != accepted { panic("{outcome.accepted.size} were accepted") }
+  if outcome.skipped != List.filled(already_accepted, Skipped { reason: "already_accepted" }) {
+    panic("these were skipped: {outcome.skipped}")
+  }
+}
+
+// Returns different sound methods. In each, the bells hunt in groups of these sizes, taken in
+// another order, so it has twice as many changes as the sizes' least common multiple.
+fn hunts_in_groups(count: Int, sizes: [Int]) -> Text {
+  symbols = "1234567890ETABCDFGHJKLMNPQRSUVWYZ"
+  entries = List.filled_by(count, number => {
+    var left = copy sizes, order = number, start = 0, odd_step = "", even_step = ""
+    while not left.is_empty() {
+      (at, rest) = (order % left.size, order / left.size)
+      order = rest
+      size = left.remove(at)
+      (first, last) = (symbols[start..start + 1], symbols[start + size - 1..start + size])
+      even_step.add(first)
+      if size % 2 == 0 { even_step.add(last) } else { odd_step.add(last) }
+      start += size
+    }
+
+    "Groups {number} | {sizes.sum()} | {odd_step}.{even_step}"
+  })
+
+  entries.join("\n")
 }
 
 fn main() {
@@ -92,8 +125,19 @@ fn main() {
   // A long method that's sound is accepted, and is really on the disk.
   long = upload(api, "Long | 30 | 3THV.1478AJ", Counts { entries: 1, faulty: 0, duplicates: 0 })
   method = api.post_json<Accepted>("/notebooks/{long}/entries/1/accept", `{}`).id
+
+  // Whole notebooks are accepted, with nearly the most changes, which are all rung again inside one
+  // change to the store. The first has 216 methods of 9,240, and the second 1,000 of 1,680.
+  longest = hunts_in_groups(216, [1, 2, 3, 4, 5, 7, 11])
+  few = upload(api, longest, Counts { entries: 216, faulty: 0, duplicates: 0 })
+  accept_all(api, few, accepted: 216, already_accepted: 0)
+  most = hunts_in_groups(1_000, [1, 2, 3, 5, 6, 7, 8])
+  many = upload(api, most, Counts { entries: 1_000, faulty: 0, duplicates: 0 })
+  accept_all(api, many, accepted: 1_000, already_accepted: 0)
+
   _ = exec.stop(server, :kill, 0s)
   server = start()
+  accept_all(api, many, accepted: 0, already_accepted: 1_000)
   if api.get_json<Rows>("/library/{method}/rows").rows.size != 9_241 { panic("rows are missing") }
 
   // On Windows, :term is a kill.
