@@ -160,16 +160,128 @@ data Outcome is Json { accepted: List<AcceptedLine> = [], skipped: List<SkippedL
 
 // This takes a revision too, or a correction could slip in a method that the captain hasn't read.
 fn accept_notebook(captain: Staff<Text>, request: Request, id: Str, seen: Seen) -> Response {
+  claim before add_notebook_to_library(state, notebook, _) {
+    notebook == id and state.notebooks.row(id)?.revision == seen.revision
+  }
+
   database.write(request, captain, (state, tx) => {
     revisions.check_is_current(seen, error.found(state.notebooks.get(id)))
     http.json_of(200, add_notebook_to_library(edit state, id, tx.now))
   })
 }
 
+spec fn Outcome.names(self, line: Int) -> Bool {
+  (any it in @accepted { it.line == line }) or any it in @skipped { it.line == line }
+}
+
+// Each list is in line order, and no line comes twice in one or is in both.
+spec fn Outcome.is_in_order(self) -> Bool {
+  (every j in 0..@accepted.size {
+    every i in 0..j { @accepted[i].line < @accepted[j].line }
+  })
+    and (every j in 0..@skipped.size {
+      every i in 0..j { @skipped[i].line < @skipped[j].line }
+    })
+    and every one in @accepted {
+      every other in @skipped { one.line != other.line }
+    }
+}
+
+// The entry was pending and sound, and its own method is new to the library, under this id.
+spec fn is_newly_accepted(was: State, now: State, key: EntryKey, method_id: Text) -> Bool {
+  was.is_pending(key)
+    and was.library.row(method_id) is none
+    and was.entries.row(key) is some(entry)
+    and now.library.row(method_id) is some(added)
+    and entry.line.reading == :method(added.examined)
+    and added.examined.verdict is :sound
+    and added.examined.fingerprint == method_id
+    and added.name == entry.line.name
+    and was.is_source_of(key, added)
+}
+
+// The reason fits the entry, and no earlier one does.
+spec fn is_first_reason(was: State, now: State, key: EntryKey, reason: SkipReason) -> Bool {
+  match reason {
+    :already_accepted => was.is_accepted(key)
+    :rejected => not was.is_accepted(key) and was.entries.row(key)?.rejection is not none
+    :faulty => was.is_pending(key) and was.examined_at(key)?.verdict != :sound
+    :duplicate => was.is_pending(key)
+      and was.examined_at(key)?.verdict == :sound
+      and duplicates.library_twin(now, key) is not none
+  }
+}
+
 // Each entry is judged by the library as it is by then, so only the first with a cycle gets in.
 fn add_notebook_to_library(edit state: State, id: Str, now: Moment) -> Outcome {
+  spec was = old state
+
+  // The answer names each of the notebook's entries once.
+  claim succeeds and result.is_in_order()
+  claim succeeds and every line: Int {
+    result.names(line) == (was.entries.row((id, line)) is not none)
+  }
+
+  // `accepted` has exactly what was added, and the library is otherwise as it was.
+  claim succeeds
+    and every it in result.accepted { is_newly_accepted(was, state, (id, it.line), it.id) }
+  claim succeeds and every method_id: Text {
+    state.library.row(method_id) == was.library.row(method_id)
+      or any it in result.accepted { it.id == method_id }
+  }
+
+  claim if succeeds and was.has_distinct_origins() {
+    every it in result.skipped { is_first_reason(was, state, (id, it.line), it.reason) }
+  }
+
+  // No rejection is overridden, in this notebook or any other.
+  claim every key: EntryKey { state.entries.row(key) == was.entries.row(key) }
+  claim if was.has_distinct_origins() {
+    every key: EntryKey {
+      if not was.is_pending(key) { state.is_accepted(key) == was.is_accepted(key) }
+    }
+  }
+
   var outcome = Outcome {}
-  for (key, entry) in state.entries.all().under(id).to_list() {
+  entries = state.entries.all().under(id).to_list()
+  prove every at in 0..entries.size {
+    entries[at].0.0 == id and was.holds(entries[at].0, entries[at].1)
+  }
+
+  prove every line: Int {
+    if was.entries.row((id, line)) is not none {
+      any at in 0..entries.size { entries[at].0 == (id, line) }
+    }
+  }
+
+  prove every at in 0..entries.size {
+    every earlier in 0..at { entries[earlier].0.1 < entries[at].0.1 }
+  }
+
+  for done, (key, entry) in entries {
+    invariant every at in done..entries.size {
+      (every it in outcome.accepted { it.line < entries[at].0.1 })
+        and every it in outcome.skipped { it.line < entries[at].0.1 }
+    }
+
+    invariant every other: EntryKey { state.entries.row(other) == was.entries.row(other) }
+    invariant outcome.is_in_order()
+    invariant every line: Int {
+      outcome.names(line) == any at in 0..done { entries[at].0.1 == line }
+    }
+
+    invariant every it in outcome.accepted { is_newly_accepted(was, state, (id, it.line), it.id) }
+    invariant every method_id: Text {
+      state.library.row(method_id) == was.library.row(method_id)
+        or any it in outcome.accepted { it.id == method_id }
+    }
+
+    invariant if was.has_distinct_origins() {
+      every it in outcome.skipped { is_first_reason(was, state, (id, it.line), it.reason) }
+    }
+
+    prove key == (id, key.1) and was.holds(key, entry) and state.holds(key, entry)
+    prove if state.is_pending(key) { was.is_pending(key) }
     if reason_to_skip(state, key, entry) is some(reason) {
       outcome.skipped.push(SkippedLine { line: key.1, reason })
     } else {
