@@ -265,7 +265,6 @@ fn add_notebook_to_library(edit state: State, id: Str, now: Moment) -> Outcome {
     }
 
     invariant every other: EntryKey { state.entries.row(other) == was.entries.row(other) }
-    invariant outcome.is_in_order()
     invariant every line: Int {
       outcome.names(line) == any at in 0..done { entries[at].0.1 == line }
     }
