@@ -2,7 +2,8 @@
 
 An HTTP service for one tower. Members upload notebooks of methods. The service expands each entry
 into its rows and flags the faulty ones and the duplicates, and the captain accepts entries into
-the library. A notebook can be corrected without losing the captain's decisions.
+the library, singly or a notebook at a time. A notebook can be corrected without losing the captain's
+decisions.
 
 ## Running it
 
@@ -60,6 +61,33 @@ is 409 `stale`, and nothing changes. Read the notebook again, since its lines ma
 A notebook that was saved before there were corrections is at revision 1, and its text has lost its
 comments. Take a backup before upgrading from such a build, which can't open what this one saves.
 
+## Accepting a whole notebook
+
+The captain rejects what she doesn't want, and accepts the rest in one request:
+
+    id=$(curl -s "$url/notebooks?title=Friday" --oauth2-bearer $ann --data-binary '
+    Grandsire | 5 | 3,1.5.1.5.1
+    Kent      | 6 | 34x34.16x12x16x12x16,16
+    Smudge    | 6 | x55' | field id)
+
+    curl $url/notebooks/$id/entries/3/reject --oauth2-bearer $tess --json '{"reason": "Not for us"}'
+    curl -X POST $url/notebooks/$id/accept --oauth2-bearer $tess
+    # {"accepted": [{"line": 2, "id": "…"}],
+    #  "skipped": [{"line": 3, "reason": "rejected"}, {"line": 4, "reason": "faulty"}]}
+
+The pending, sound entries go into the library, all together or not at all, and each `id` is a method's
+id there. Both lists are whole and in line order, and the answer is 200 even if `accepted` is empty.
+An entry is skipped, and stays as it was, for the first of these reasons that fits:
+
+- `already_accepted`.
+- `rejected`. The captain can still accept it singly.
+- `faulty`.
+- `duplicate`, if the library has its cycle, even from an earlier line in this request. A copy in
+  another notebook doesn't hold it back.
+
+**A notebook that has been corrected needs its revision,** as in `/accept?revision=2`, or the answer
+is 409 `stale`. That way a correction can't slip in a method that the captain hasn't read.
+
 ## Handing over the captaincy
 
 Stop the server, and start it with the new captain's name and password:
@@ -110,6 +138,7 @@ An entry's `fault` is `bad_line`, `bad_notation`, `repeats_row` or `too_long`, w
 | `GET /notebooks/:id/entries`, `…/:line`, `…/:line/rows` | Members | Its entries, one of them, and that one's rows |
 | `DELETE /notebooks/:id` | Its owner, or the captain | Deletes it. The library keeps what was accepted |
 | `GET /review` | The captain | Pending entries, oldest first. Add `?only=faulty`, `duplicate` or `clean` |
+| `POST /notebooks/:id/accept?revision=…` | The captain | Adds its pending, sound entries to the library, and lists the `accepted` and the `skipped` |
 | `POST /notebooks/:id/entries/:line/accept?revision=…` | The captain | Adds it to the library, or answers 409 `faulty`, `duplicate` or `already_accepted` |
 | `POST /notebooks/:id/entries/:line/reject?revision=…` | The captain | Rejects it, for `{"reason": "…"}` |
 | `GET /library`, `/library/:id`, `…/rows` | Members | Accepted methods by name, one of them, and its rows |
@@ -155,8 +184,21 @@ Putting those numbers into a reply is only tested.
 Those are about one entry at a time. That a list's pages hold every entry that they should, in
 order, is only tested, and so are a notebook's counts of faults and duplicates.
 
-**Accepting.** An entry is accepted exactly if it's sound and the library lacks its fingerprint. That
-adds the entry's own method and name, and replaces nothing.
+**Accepting.** An entry is accepted singly exactly if it's sound and the library lacks its fingerprint.
+That adds the entry's own method and name, and replaces nothing.
+
+**Accepting a whole notebook.**
+- It's only done to the notebook that was asked for, at the revision that was sent.
+- The answer names each of the notebook's entries once, and each list is in line order.
+- `accepted` has exactly the methods that were added. Each is a pending, sound entry's own method and
+  name, under the id that's given. Nothing else in the library changes.
+- Every other entry is skipped for the first reason that fits. A `duplicate` has its fingerprint in the
+  library by the end, from another entry.
+- Every rejection stays as it was, and no rejected entry becomes accepted.
+
+The reasons, and that no rejected entry becomes accepted, take earlier versions' data on trust, as
+below. That the methods are saved all together or not at all is only tested, with crashes and disk
+faults. So are turning the answer into JSON, and that the first of several with one cycle gets in.
 
 **Corrections.**
 - A correction, an acceptance or a rejection is only made at the revision that was sent. A correction
