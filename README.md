@@ -150,6 +150,11 @@ to 200) for its size. NOTES.md has the limits and the smaller rules.
 
 ## What's proved
 
+The proofs have three limits:
+- Those about saved data start from an empty store, so they trust what an earlier version saved.
+- They all take the server library's word for who is calling, and for what its tables and indexes hold.
+- They're about calls that return, and not about crashes or time limits.
+
 **Notation.** If a notation is read, its steps come in the order written, mirrored as marked. In
 each, the written positions stay put, and no others do but perhaps the first and the last. In an
 `x`, none does. A step whose positions are in rising order and can be rung is never refused.
@@ -171,11 +176,13 @@ first row that's a repeat, and the row that it repeats. Its count of changes is 
 Putting those numbers into a reply is only tested.
 
 **Duplicates.**
-- Methods with one cycle of steps share a fingerprint, wherever they begin it and however many times
-  they write it out. Other methods could only share one by a collision in SHA-256.
-- An entry is flagged exactly if another entry has its fingerprint, or a library method from another
-  entry. Then, and only then, `same_as_library` or `same_as_entries` names one, and all that they name
-  have that fingerprint. That they're the ten earliest is only tested.
+- Duplicates are found by a *fingerprint*. Methods with the same number of bells and the same cycle of
+  steps share one, wherever they begin the cycle and however many times they write it out. Other
+  methods could only share one by a collision in SHA-256.
+- An entry is flagged exactly if it shares its fingerprint with another entry, or with a library method
+  that came from another entry.
+- `same_as_library` and `same_as_entries` name only true duplicates, and a flagged entry has at least
+  one named. That they're the ten earliest is only tested.
 - An entry is shown as accepted exactly if the library has its method from that entry, as pending
   exactly if it's neither accepted nor rejected, and with no fault exactly if it's sound. The revision
   that it shows is its notebook's.
@@ -185,7 +192,8 @@ Those are about one entry at a time. That a list's pages hold every entry that t
 order, is only tested, and so are a notebook's counts of faults and duplicates.
 
 **Accepting.** An entry is accepted singly exactly if it's sound and the library lacks its fingerprint.
-That adds the entry's own method and name, and replaces nothing.
+That adds the entry's own method and name, and replaces nothing. That rejecting an entry saves the
+rejection, and that withdrawing a method removes it, are only tested.
 
 **Accepting a whole notebook.**
 - It's only done to the notebook that was asked for, at the revision that was sent.
@@ -194,39 +202,39 @@ That adds the entry's own method and name, and replaces nothing.
   name, under the id that's given. Nothing else in the library changes.
 - Every other entry is skipped for the first reason that fits. A `duplicate` has its fingerprint in the
   library by the end, from another entry.
-- Every rejection stays as it was, and no rejected entry becomes accepted.
+- Every rejection stays as it was, and no rejected entry becomes accepted. **Its method can still get
+  in** from a pending copy, even in the same notebook, so reject every copy.
 
-The reasons, and that no rejected entry becomes accepted, take earlier versions' data on trust, as
-below. That the methods are saved all together or not at all is only tested, with crashes and disk
-faults. So are turning the answer into JSON, and that the first of several with one cycle gets in.
+That the methods are saved all together or not at all is only tested, with crashes and disk faults.
+So are turning the answer into JSON, and that the first of several with one cycle gets in.
 
 **Corrections.**
 - A correction, an acceptance or a rejection is only made at the revision that was sent. A correction
   takes the notebook to the next one, so two to one revision can't both be saved.
-- The notebook then has just the lines that were read, and the text that it was given. Its title,
-  owner and time of upload, every other notebook and the library stay as they were.
-- Each entry is either added, with no rejection, or keeps an old one that's alike, and then has its
-  rejection and is accepted exactly if that one was. No old entry is kept twice.
-- An entry is never added while one that's alike is removed, and an accepted entry is kept if any new
-  one is alike.
-- In the pairing, each new entry gets the earliest old one that's alike and still free, except that the
-  last may get an accepted one instead.
+- The notebook then has just the new entries and the new text. Its title, owner and time of upload,
+  every other notebook and the library stay as they were.
+- Each new entry is either added, with no rejection, or takes the place of an old one that's alike, with
+  the same status and reason for rejection. No old entry is kept twice.
+- One correction never removes an entry and adds one that's alike. Two corrections can, and the entry
+  then loses its rejection.
+- An accepted entry is kept if any new one is alike.
+- Entries that are alike pair off in line order, except that an accepted one goes ahead of its turn
+  if it would be dropped. That's proved of the pairing alone. That a correction gives it the entries in
+  line order, and follows its answer, is only tested.
 
-What's said there of acceptance, and of being kept once, takes earlier versions' data on trust, as
-below. That the pairing is given the entries in line order is only tested. So are the counts in
-`correction`, the order of refusals, that the lines are read from the text that's saved, and the text
-that `GET /notebooks/:id/text` returns.
+Also only tested: that the new text is the one that was sent, that the new entries are read from it,
+and that `GET /notebooks/:id/text` returns it; the counts in `correction`; and the order of refusals.
 
 **For every route and job that saves:**
 - Every saved verdict and fingerprint is true of its method. The library holds only sound methods,
-  each under its own fingerprint, so none is there twice. This proof starts from an empty store, so it
-  takes on trust what an earlier version saved.
+  each under its own fingerprint, so none is there twice.
 - Only the captain changes the library or rejects an entry.
 - A notebook belongs to the member who uploaded it, and only they or the captain can correct or
-  remove it. Its text and entries come and go with it, and their lines only change when it goes to its
-  next revision. That they're all the entries that were sent is only tested.
-- A change to the next revision leaves the library alone, and a rejection in it is that of an old
-  entry that's alike, even if the captain makes it.
+  remove it.
+- A notebook's text and entries are saved and removed with it, and what's written in them only changes
+  with a new revision. That they're all the entries that were sent is only tested.
+- A correction, even the captain's, leaves the library alone and makes no new rejection. It only
+  carries one over from an old entry that's alike.
 
 There, the captain is anyone with the captain's role. That other members lack it is only tested.
 
@@ -243,13 +251,10 @@ The rest is only tested: which starts make an account, that old tokens lose the 
 that a handover is saved whole or not at all and outlasts a crash, and that it changes no notebook,
 entry, decision or library method.
 
-The proofs are about calls that return. They take the server library's word for who is calling, and
-for what its tables and indexes hold.
-
-**Checked on every change to the data:** a member's quota and that the entries a correction adds are
-pending, neither of which is proved, and the rules above on who may change what. A method that enters
-the library is also rung again, and has to be sound and under its own fingerprint, whichever version
-saved it.
+**Checked on every change to the data, and not proved:** a member's quota, and that the entries a
+correction adds are pending. The rules above on who may change what are checked then too. A method
+that enters the library is also rung again, and has to be sound and under its own fingerprint,
+whichever version saved it.
 
 **Only tested,** besides what's named above: writing a method's notation out; an upload's limits; the
 routes' JSON, statuses and who may read; that a stranger can't tell who is a member or what they've
