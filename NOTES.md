@@ -1,11 +1,7 @@
 # Notes
 
 ## Open questions
-- Should accepting a whole notebook need its revision? Its ticket names none, but without one a
-  correction could put a method in the library that the captain never read, against rule 11. So it
-  takes `?revision=N` as the other decisions do, and a corrected notebook gets 409 `stale` without it.
-- Should a rejected entry hold back a pending one in its notebook that has the same cycle? Here it
-  doesn't, since a rejection is of one entry. That one stays rejected, and the other is accepted.
+None.
 
 ## Rules that must always hold
 1. A method in the library never repeats a row before its final return to the start.
@@ -77,6 +73,9 @@
   lines, and nothing after the last entry.
 - The captain may accept an entry that they rejected, but only singly. A withdrawn method's entry is
   pending again.
+- Accepting a whole notebook needs its revision, as the other decisions do.
+- A rejection is of one entry, since the captain often rejects a misnamed copy to let the right one in.
+  So it doesn't hold back a pending entry with the same cycle, even in its own notebook.
 - A whole notebook is accepted in line order. So of its pending, sound entries that share a cycle,
   the first is accepted, and the others are skipped as `duplicate`.
 - An upload or a correction gets 413 if it's over 128 KiB, and 422 if it has no entries, over 1,000
