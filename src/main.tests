@@ -125,6 +125,39 @@ test "each fault is sent with its code, its message and the number of changes" {
   })
 }
 
+test "a notation with both a dash and an x is refused, and one with either is read" {
+  with_server(() => {
+    (ann, tess) = (sign_up("ann"), log_in_captain())
+    text = """
+      Plain Bob | 6 | x16x16x16 - 12
+      Kent | 6 | 34×34.16×12×16×12×16–16
+      Bob Minor | 6 | x16x16x16,12
+      Our Own | 6 | -16-16-16,12
+      Odd | 6 | -16-16-16 - 12
+      Half-way | 6 | x16
+      """
+
+    id = upload(ann, text).text_at("id")
+    listed = ann.get("/notebooks/{id}/entries")
+    for i in 0..2 {
+      expect listed.json_at("items.{i}.method") == "null"
+      expect listed.text_at("items.{i}.fault.code") == "bad_notation"
+      expect listed.text_at("items.{i}.fault.message")
+        .ends_with("Write every cross the same way, and put a comma before the lead's last step.")
+    }
+
+    for (i, changes) in [(2, 60), (3, 60), (4, 32), (5, 12)] {
+      expect listed.json_at("items.{i}.fault") == "null"
+      expect listed.int_at("items.{i}.method.changes") == changes
+    }
+
+    expect listed.int_at("items.2.same_as_entries.0.line") == 4
+    expect listed.int_at("items.3.same_as_entries.0.line") == 3
+    skipped: List<(Int, Str)> = [(1, "faulty"), (2, "faulty"), (4, "duplicate")]
+    _ = expect_outcome(accept_all(tess, id), [3, 5, 6], skipped)
+  })
+}
+
 test "entries come in pages, in the order of their lines" {
   with_server(() => {
     ann = sign_up("ann")
