@@ -35,8 +35,18 @@ pub spec fn steps_in(text: [Char]) -> [[Char]] {
   earlier + [[last]]
 }
 
-pub spec fn is_cross(symbol: Char) -> Bool {
-  ['x', 'X', '×', '-', '\u{2212}'].has(symbol) or 0x2010 <= Int(symbol) <= 0x2015
+pub spec fn is_cross(symbol: Char) -> Bool { is_ex(symbol) or is_dash(symbol) }
+
+spec fn is_ex(symbol: Char) -> Bool { ['x', 'X', '×'].has(symbol) }
+
+spec fn is_dash(symbol: Char) -> Bool {
+  ['-', '\u{2212}'].has(symbol) or 0x2010 <= Int(symbol) <= 0x2015
+}
+
+// Someone who writes a cross as an x may mean something else by a dash, and the text can't say
+// what.
+pub spec fn is_ambiguous(notation: [Char]) -> Bool {
+  notation.any(symbol => is_ex(symbol)) and notation.any(symbol => is_dash(symbol))
 }
 
 spec fn is_gap(symbol: Char) -> Bool { symbol == '.' or symbol.is_space() }

@@ -2,8 +2,8 @@
 // lists the ways of writing it.
 import unicode
 import ./grammar {
-  all_stand_for, ends_follow_from_places, is_cross, is_in_order, is_named, is_place, keeps_places,
-  part_in_full, place_of, steps_in, written_out,
+  all_stand_for, ends_follow_from_places, is_ambiguous, is_cross, is_in_order, is_named, is_place,
+  keeps_places, part_in_full, place_of, steps_in, written_out,
 }
 import ./methods { Bells, fits, has_pair_at, Method, partner, stays_put, Step, symbols }
 
@@ -29,6 +29,8 @@ pub fn read(notation: Str, bells: Bells) -> Method {
   claim if succeeds {
     result.bells == bells and all_stand_for(written_out(parts_of(notation)), result.steps, bells)
   }
+
+  claim if is_ambiguous(notation.char_list()) { fails }
 
   parts = parts_of(notation)
 

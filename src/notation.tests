@@ -86,7 +86,8 @@ test "any method reads back as it was written" (bells: Bells, first: u32, rest: 
 }
 
 // Unicode's hyphens and dashes run from U+2010 to U+2015, and U+2212 is its minus sign.
-const crosses = "xX×-\u{2010}\u{2011}\u{2012}\u{2013}\u{2014}\u{2015}\u{2212}"
+const dashes = "-\u{2010}\u{2011}\u{2012}\u{2013}\u{2014}\u{2015}\u{2212}"
+const exes = "xX×"
 const spaces = " \t\u{a0}\u{2009}\u{202f}\u{3000}"
 
 fn one_of(choices: Str, pick: u8) -> Text { "{choices.char_list()[pick % choices.char_count()]}" }
@@ -97,7 +98,7 @@ data Penned { bits: u32?, cross: u8, gap: u8, is_lower_case: Bool, omits_ends: B
 // With no bits, it swaps as many pairs as it can, so that crosses are common on any even stage.
 fn Penned.step(self, bells: Bells) -> Step { any_step(@bits else 0x5555_5555, bells) }
 
-fn Penned.written(self, bells: Bells) -> Text {
+fn Penned.written(self, bells: Bells, crosses: Str) -> Text {
   row = methods.ring(methods.rounds(bells), @step(bells), bells)
   places = methods.rounds(bells).filter(bell => row[bell] == bell)
   if places.is_empty() { return one_of(crosses, @cross) }
@@ -114,6 +115,7 @@ test "any method is read, in any of the ways that README.md lets it be written" 
   bells: Bells,
   parts: PennedParts,
 ) {
+  crosses = each(exes, dashes)
   has_marks = parts.any(part => part.mark is not none)
   var written = List<Text>(), steps = List<Step>()
   for part in parts {
@@ -124,7 +126,8 @@ test "any method is read, in any of the ways that README.md lets it be written" 
       some(:as_written) => "+"
     }
 
-    written.push("{space}{mark}{space}{part.steps.map(it => it.written(bells)).join(space)}")
+    listed = part.steps.map(it => it.written(bells, crosses))
+    written.push("{space}{mark}{space}{listed.join(space)}")
     for penned in part.steps { steps.push(penned.step(bells)) }
     if mark == "&" or (parts.size > 1 and not has_marks) {
       for i in reverse 0..part.steps.size - 1 { steps.push(part.steps[i].step(bells)) }
@@ -132,6 +135,22 @@ test "any method is read, in any of the ways that README.md lets it be written" 
   }
 
   expect read(written.join(","), bells) == Method { bells, steps }
+}
+
+test "where crosses are x's, a dash between any two steps never gives a method" (
+  steps: PennedSteps,
+  cross: (u8, u8),
+  dash: (u8, u8),
+  has_comma: Bool,
+) {
+  bells = each(4, 6, 12)
+  var written = steps.map(it => it.written(bells, exes))
+  written.insert(cross.0 % (written.size + 1), one_of(exes, cross.1))
+  if has_comma { written.append([",", "12"]) }
+  expect read(written.join(""), bells).bells == bells
+
+  written.insert(dash.0 % (written.size + 1), one_of(dashes, dash.1))
+  expect read(written.join(each("", " ")), bells) fails Mistake(_)
 }
 
 test "on six bells, a step keeps the positions that it names, and no inner one besides" {
