@@ -54,6 +54,7 @@ None.
 - A line ends at LF, CR LF or CR, or at any other of Unicode's line breaks: a vertical tab, a form
   feed, U+0085, U+2028 or U+2029. Each counts toward the lines' numbers.
 - A dash is `-`, any of U+2010 to U+2015, or the minus sign. A space is any of Unicode's.
+- A notation with both a dash and an `x` is told so, whatever other mistakes it has.
 - A step's positions have to be in rising order, and an inner position can't be left out. `x` on an
   odd number of bells is a fault.
 - Rows are numbered from 0, which is the starting order.

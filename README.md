@@ -122,6 +122,10 @@ Maximus. The notation is place notation:
 | `x16x16x16,12` | Parts that are each mirrored about their last step: `x16x16x16x16x16x12` |
 | `&x16x16x16,+12` | The same. If any part has a `&` or a `+`, only those with a `&` are mirrored |
 
+Write every cross the same way, and put a comma before the lead's last step. A notation with both a
+dash and an `x`, `X` or `×`, such as `x16x16x16 - 12`, is `bad_notation`. **With no `x`, every dash is
+still a cross,** so `-16-16-16 - 12` is a sound method of 32 changes, and isn't Plain Bob.
+
 An entry's `fault` is `bad_line`, `bad_notation`, `repeats_row` or `too_long`, with a message. Its
 `is_duplicate` comes with `same_as_library` and `same_as_entries`.
 
@@ -157,8 +161,8 @@ The proofs have three limits:
 
 **Notation.** If a notation is read, its steps come in the order written, mirrored as marked. In
 each, the written positions stay put, and no others do but perhaps the first and the last. In an
-`x`, none does. A step whose positions are in rising order and can be rung is never refused.
-src/grammar.stet says this in full. Cutting a notebook into lines, and a line at its bars and commas,
+`x`, none does. A step whose positions are in rising order and can be rung is never refused. A
+notation with both a dash and an `x` always is. src/grammar.stet says this in full. Cutting a notebook into lines, and a line at its bars and commas,
 is only tested. So are reading the number of bells, which mistake is named, and that a whole valid
 notation is accepted.
 

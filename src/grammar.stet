@@ -35,9 +35,9 @@ pub spec fn steps_in(text: [Char]) -> [[Char]] {
   earlier + [[last]]
 }
 
-pub spec fn is_cross(symbol: Char) -> Bool { is_ex(symbol) or is_dash(symbol) }
+pub spec fn is_cross(symbol: Char) -> Bool { is_x(symbol) or is_dash(symbol) }
 
-spec fn is_ex(symbol: Char) -> Bool { ['x', 'X', '×'].has(symbol) }
+spec fn is_x(symbol: Char) -> Bool { ['x', 'X', '×'].has(symbol) }
 
 spec fn is_dash(symbol: Char) -> Bool {
   ['-', '\u{2212}'].has(symbol) or 0x2010 <= Int(symbol) <= 0x2015
@@ -46,7 +46,7 @@ spec fn is_dash(symbol: Char) -> Bool {
 // Someone who writes a cross as an x may mean something else by a dash, and the text can't say
 // what.
 pub spec fn is_ambiguous(notation: [Char]) -> Bool {
-  notation.any(symbol => is_ex(symbol)) and notation.any(symbol => is_dash(symbol))
+  notation.any(symbol => is_x(symbol)) and notation.any(symbol => is_dash(symbol))
 }
 
 spec fn is_gap(symbol: Char) -> Bool { symbol == '.' or symbol.is_space() }

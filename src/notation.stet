@@ -13,6 +13,7 @@ pub type Mistake =
   | no_such_position(step: Text)
   | out_of_order(step: Text)
   | unpaired(step: Text)
+  | mixed_crosses
 
 pub fn Mistake.message(self) -> Text {
   match self {
@@ -22,6 +23,8 @@ pub fn Mistake.message(self) -> Text {
     :out_of_order(step) =>
       "The positions in the step \"{step}\" aren't in rising order. A dot may be missing."
     :unpaired(step) => "The step \"{step}\" leaves a bell with no neighbor to swap with."
+    :mixed_crosses => "The notation has both a dash and an x. "
+      + "Write every cross the same way, and put a comma before the lead's last step."
   }
 }
 
@@ -31,6 +34,12 @@ pub fn read(notation: Str, bells: Bells) -> Method {
   }
 
   claim if is_ambiguous(notation.char_list()) { fails }
+
+  // Some ringers write a dash for a cross, and others to set off the lead's last step.
+  written = notation.char_list()
+  if written.any(symbol => is_x(symbol)) and written.any(symbol => is_dash(symbol)) {
+    fail Mistake.mixed_crosses
+  }
 
   parts = parts_of(notation)
 
@@ -50,6 +59,11 @@ pub fn read(notation: Str, bells: Bells) -> Method {
 
   Method { bells, steps }
 }
+
+fn is_x(symbol: Char) -> Bool { symbol is 'x' | 'X' | '×' }
+
+// These include Unicode's hyphens and dashes, and its minus sign.
+fn is_dash(symbol: Char) -> Bool { symbol is '-' | '\u{2010}'..='\u{2015}' | '\u{2212}' }
 
 fn parts_of(notation: Str) -> List<List<Char>> {
   notation.split(',').map(part => unicode.trim(part).char_list())
@@ -91,8 +105,7 @@ fn read_steps(part: [Char], bells: Bells) -> List<Step> {
     invariant steps_in(text[..at]) == if places.is_empty() { done } else { done + [places] }
     invariant places.is_empty() == (at == 0 or not is_place(text[at - 1]))
 
-    // The last of these are Unicode's hyphens and dashes, and its minus sign.
-    swaps_all = symbol is 'x' | 'X' | '×' | '-' | '\u{2010}'..='\u{2015}' | '\u{2212}'
+    swaps_all = is_x(symbol) or is_dash(symbol)
     if not (swaps_all or symbol == '.' or symbol.is_space()) {
       places.push(symbol)
       continue

@@ -8,7 +8,8 @@ test "the usual ways of writing Plain Bob Minor are one method" {
     "x.16.x.16.x.16.x.16.x.16.x.12",
     "X 16 X 16 X 16 X 16 X 16 X 12",
     "-16-16-16,12",
-    "–16×16—16 , 12",
+    "–16-16—16 , 12",
+    "x16×16X16 , 12",
     "x1x1x1,2",
     "x6x6x6,2",
     "&x16x16x16,+12",
@@ -54,6 +55,7 @@ test "each mistake is named" {
   expect read("x11", 6) fails Mistake.out_of_order("11")
   expect read("x13", 6) fails Mistake.unpaired("13")
   expect read("x1", 5) fails Mistake.unpaired("x")
+  expect read(each("–16×16—16 , 12", "-16-16-16,x", "x17 - ?"), 6) fails Mistake.mixed_crosses
 }
 
 // Returns the number of changes in a sound method's course, and the row that ends its first lead.
@@ -150,7 +152,7 @@ test "where crosses are x's, a dash between any two steps never gives a method" 
   expect read(written.join(""), bells).bells == bells
 
   written.insert(dash.0 % (written.size + 1), one_of(dashes, dash.1))
-  expect read(written.join(each("", " ")), bells) fails Mistake(_)
+  expect read(written.join(each("", " ")), bells) fails Mistake.mixed_crosses
 }
 
 test "on six bells, a step keeps the positions that it names, and no inner one besides" {
