@@ -234,6 +234,40 @@ test "any member gets a notebook's text exactly as it was sent, until it's delet
   })
 }
 
+test "a byte order mark is ignored wherever it stands, and is still in the text" {
+  with_server(() => {
+    ann = sign_up("ann")
+    text = [
+      "\u{feff}# Monday\r\n",
+      "Original | 6 | x16\r\n",
+      "\u{feff}# Grandsire | 5 | 3,1.5.1.5.1\r\n",
+      "Stedman\u{feff} | 5 | 3.1.5.3.1.3,1\r\n",
+    ].join("")
+
+    id = upload(ann, text).text_at("id")
+    listed = ann.get("/notebooks/{id}/entries")
+    expect listed.int_at("items.size") == 2
+    expect listed.int_at("items.0.line") == 2 and listed.text_at("items.0.name") == "Original"
+    expect listed.int_at("items.1.line") == 4 and listed.text_at("items.1.name") == "Stedman"
+    expect ann.get("/notebooks/{id}/text").text_at("text") == text
+  })
+}
+
+test "a heading that's put above a byte order mark costs no entry its rejection" {
+  with_server(() => {
+    (ann, tess) = (sign_up("ann"), log_in_captain())
+    id = upload(ann, "\u{feff}Stedman | 5 | 3.1.5.3.1.3,1\nOriginal | 6 | x16").text_at("id")
+    expect reject(tess, id, 1).status() == 200
+
+    headed = "# Tuesday\n" + ann.get("/notebooks/{id}/text").text_at("text")
+    expect_corrected(correct(ann, id, 1, headed), 2, kept: 2, added: 0, removed: 0)
+    stedman = ann.get("/notebooks/{id}/entries/2")
+    expect stedman.text_at("name") == "Stedman" and stedman.text_at("status") == "rejected"
+    _ = expect_outcome(accept_all(tess, id, 2), [3], [(2, "rejected")])
+    expect library_names(ann) == ["Original"]
+  })
+}
+
 test "an entry's rows are shown, even if one is repeated" {
   with_server(() => {
     ann = sign_up("ann")
