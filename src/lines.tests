@@ -66,6 +66,33 @@ test "every entry is read once, under its own number, however the lines end" (
     == expected
 }
 
+test "byte order marks never change which entries a text has, or how they're read" (
+  jottings: List<(Jotting, Padding, Ending)>,
+  marks: List<u16>,
+) {
+  var plain = ""
+  for (jotting, padding, ending) in jottings {
+    written = match jotting {
+      :entry => "St Mary’s | Minor | &x16x16x16, +12"
+      :smudge => "smudge"
+      :comment => "# Hunt | 4 | x14"
+      :blank => ""
+    }
+
+    plain.add("{padding.symbols}{written}{padding.symbols}{ending.symbols}")
+  }
+
+  plain.add("unended")
+  var marked = plain.char_list()
+  for at in marks { marked.insert(at % (marked.size + 1), '\u{feff}') }
+  expected = read_notebook(plain).lines
+  expect read_notebook(Text.from_chars(marked)).lines == expected
+
+  // This has a mark in every place at once, even between a CR and its LF.
+  expect read_notebook(plain.char_list().map(it => "\u{feff}{it}\u{feff}").join("")).lines
+    == expected
+}
+
 test "each reason that a line can't be read is named" {
   expect read_line(each("Bob x16", "Bob | x16", "Bob | 6 | x16 | 12")).reading
     == :unreadable(:not_three_parts)
@@ -118,12 +145,13 @@ test "entries that can't be read are alike only if they're written the same" {
 }
 
 test "a notebook is refused if it's empty or over a limit" {
-  expect read_notebook("# nothing\n") fails error.Error { status: 422, .. }
+  expect read_notebook(each("# nothing\n", "\n\u{feff}")) fails error.Error { status: 422, .. }
 
   expect read_notebook("a\n".repeat(1_000)).lines.size == 1_000
   expect read_notebook("a\n".repeat(1_001)) fails error.Error { status: 422, .. }
 
   expect read_notebook("a".repeat(2_000)).lines.size == 1
+  expect read_notebook("a\u{feff}".repeat(2_000)).lines.size == 1
   expect read_notebook("a".repeat(2_001)) fails error.Error { status: 422, .. }
 }
 
