@@ -29,6 +29,7 @@ None.
 15. Accepting a notebook never overrides a rejection.
 16. The answer to accepting a notebook names each of its entries once, and `accepted` has exactly
     those that the request added to the library.
+17. Byte order marks never change which entries a new text has, or how they're read.
 
 ## Other rules
 - A start that makes a new captain's account is a handover. Every earlier captain becomes an ordinary
@@ -53,6 +54,8 @@ None.
 - Names play no part in finding duplicates, and two methods in the library may share one.
 - A line ends at LF, CR LF or CR, or at any other of Unicode's line breaks: a vertical tab, a form
   feed, U+0085, U+2028 or U+2029. Each counts toward the lines' numbers.
+- An entry's `written` has no byte order marks, and they don't count toward its 2,000 bytes. They stay
+  in the notebook's text, and count toward its 128 KiB.
 - A dash is `-`, any of U+2010 to U+2015, or the minus sign. A space is any of Unicode's.
 - A notation with both a dash and an `x` is told so, whatever other mistakes it has.
 - A step's positions have to be in rising order, and an inner position can't be left out. `x` on an

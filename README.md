@@ -110,8 +110,8 @@ Data from before there were handovers may have several captains. They all stay u
 ## Notebooks
 
 A notebook is UTF-8 text with one entry on a line: `name | bells | notation`. Blank lines and lines
-that begin with `#` are skipped. The bells are a number from 2 to 33, or a stage from Singles to
-Maximus. The notation is place notation:
+that begin with `#` are skipped, and a byte order mark (U+FEFF) is ignored wherever it stands. The
+bells are a number from 2 to 33, or a stage from Singles to Maximus. The notation is place notation:
 
 | Write | For |
 |-|-|

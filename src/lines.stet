@@ -69,7 +69,7 @@ pub type Contents { pub readonly lines: List<(Int, Line)> }
 // Fails with 422 if there are no entries, or too much to import.
 pub fn read_notebook(text: Str) -> Contents {
   var found = List<(Int, Line)>(), changes = 0
-  for index, untrimmed in split_lines(text.trim_prefix("\u{feff}")) {
+  for index, untrimmed in split_lines(without_byte_order_marks(text)) {
     (number, written) = (index + 1, unicode.trim(untrimmed))
     if written.is_empty() or written.starts_with("#") { continue }
     if written.size > max_line_bytes {
@@ -99,6 +99,9 @@ pub fn read_notebook(text: Str) -> Contents {
 
   Contents { lines: found }
 }
+
+// Some editors begin a file with one, which is further in once files are joined or added to.
+fn without_byte_order_marks(text: Str) -> Text { text.replace("\u{feff}", "") }
 
 // `lines` only knows LF and CR LF. If another ending were missed, a comment would swallow the
 // entries after it.
