@@ -688,6 +688,44 @@ test "a correction has an upload's refusals, which come after 404, 403 and stale
   })
 }
 
+fn expect_nothing_readable(reply: Reply) {
+  expect reply.status() == 422 and reply.text_at("error") == "nothing_readable"
+}
+
+test "a correction with nothing readable is refused if it would remove a decided entry" {
+  with_server(() => {
+    (ann, tess) = (sign_up("ann"), log_in_captain())
+    text = "{plain_bob}\nKent | 6 | 34x34.16x12x16x12x16,16\nGrandsire | 5 | 3,1.5.1.5.1"
+    run_together = text.replace("\n", "")
+    undecided = upload(ann, text).text_at("id")
+    expect_corrected(correct(ann, undecided, 1, run_together), 2, kept: 0, added: 1, removed: 3)
+    expect ann.get("/notebooks/{undecided}/entries/1").text_at("fault.code") == "bad_line"
+
+    id = upload(ann, text).text_at("id")
+    expect accept(tess, id, 1).status() == 201
+    expect reject(tess, id, 2, reason: "Not for us").status() == 200
+    (before, shown) = (tower_rows(), ann.get("/notebooks/{id}/text").body)
+    for mistake in [copy run_together, copy shown, "Smudge | 6 | x55"] {
+      expect_nothing_readable(correct(ann, id, 1, mistake))
+      expect_nothing_readable(correct(tess, id, 1, mistake))
+      expect_stale(correct(ann, id, 2, mistake), 1)
+    }
+
+    // The text's other refusals come first.
+    for (mistake, code) in [
+      ("# nothing", "no_entries"),
+      ("a".repeat(2_001), "line_too_long"),
+      ("a\n".repeat(1_001), "too_many_entries"),
+    ] {
+      expect correct(ann, id, 1, mistake).text_at("error") == code
+    }
+
+    expect tower_rows() == before and ann.get("/notebooks/{id}/text").body == shown
+    expect statuses_in(ann, id) == ["accepted", "rejected", "pending"]
+    expect_corrected(correct(ann, id, 1, "Slip | 6 | x16.16"), 2, kept: 0, added: 1, removed: 3)
+  })
+}
+
 test "a correction's entries count toward the owner's quota, in place of the old ones" {
   set_time_limit(120s)
   with_server(() => {
