@@ -94,6 +94,15 @@ pub fn apply(edit state: State, id: Str, text: Str, contents: Contents) -> Tally
     }
   }
 
+  // A text in which nothing can be read never costs an entry its decision.
+  claim if succeeds and contents.has_nothing_readable() {
+    every old_number: Int {
+      if was.is_decided((id, old_number)) {
+        any number: Int { is_kept(was, (id, old_number), state, (id, number)) }
+      }
+    }
+  }
+
   notebook = error.found(state.notebooks.get(id))
   revision = notebook.revision + 1
 

@@ -66,6 +66,10 @@ pub fn Misreading.message(self) -> Text {
 pub type Contents { pub readonly lines: List<(Int, Line)> }
   claim every (_, line) in @lines { line.is_true() }
 
+pub spec fn Contents.has_nothing_readable(self) -> Bool {
+  every (_, line) in @lines { line.reading is :unreadable(_) }
+}
+
 // Fails with 422 if there are no entries, or too much to import.
 pub fn read_notebook(text: Str) -> Contents {
   var found = List<(Int, Line)>(), changes = 0

@@ -1476,6 +1476,7 @@ table Sample | written: Str            | cycle: Int? | is_sound: Bool | kind: In
   slip       | "slip | 6 | x16.16"     | 3           | false          | 6
   slop       | "slop | 6 | 16x16"      | 3           | false          | 7
   smudge     | "smudge | 6 | ?"        | none        | false          | 8
+  blot       | "blot"                  | none        | false          | 9
 }
 
 fn Sample.method_name(self) -> Text { @written.cut(' ').0 }
@@ -1585,6 +1586,11 @@ fn Model.correct(edit self, ringer: Ringer, picked: ModelEntry, new_lines: NewLi
       serial = @new_serial()
       news.push(ModelEntry { serial, notebook, revision: revision + 1, line: i + 1, owner, sample })
     }
+  }
+
+  removed = olds.filter(entry => news.all(it => it.serial != entry.serial))
+  if samples.all(it => it.cycle is none) and removed.any(it => @status(it) != "pending") {
+    return expect_nothing_readable(reply)
   }
 
   expect_corrected(reply, revision + 1, kept, added: news.size - kept, removed: olds.size - kept)
@@ -1803,6 +1809,25 @@ test "the server agrees with the model when whole notebooks are accepted between
     actions.extend([:reject(round.rejected), :accept_all(captain, round.accepted)])
     actions.push(:correct(0, round.corrected, round.new_lines))
     if round.withdraws { actions.push(:withdraw(0)) }
+  }
+
+  expect_agreement(actions)
+}
+
+// Nor are all of a correction's lines often unreadable.
+test "the server agrees with the model when corrections have nothing readable" (
+  first: Sample,
+  rounds: [(Round, List<Bool>); 3],
+) {
+  set_time_limit(120s)
+  var actions: List<Action> = [:upload(0, [:smudge, :blot, first])]
+  for (round, are_smudges) in rounds {
+    actions.extend([:reject(round.rejected), :accept(round.accepted)])
+    if round.withdraws { actions.push(:withdraw(0)) }
+    fresh = are_smudges.map(it => NewLine.fresh(if it { :smudge } else { :blot }))
+    first_line = fresh.first() else :fresh(:blot)
+    new_lines = NewLines { first: first_line, second: fresh.get(1), third: fresh.get(2) }
+    actions.push(:correct(0, round.corrected, new_lines))
   }
 
   expect_agreement(actions)

@@ -122,6 +122,10 @@ pub spec fn State.is_pending(self, key: EntryKey) -> Bool {
   @entries.row(key) is some(entry) and entry.rejection is none and not @is_accepted(key)
 }
 
+pub spec fn State.is_decided(self, key: EntryKey) -> Bool {
+  @is_accepted(key) or @entries.row(key)?.rejection is not none
+}
+
 pub fn State.status(self, key: EntryKey, entry: Entry) -> Status {
   claim if @holds(key, entry) {
     (result is :accepted) == @is_accepted(key) and (result is :pending) == @is_pending(key)
