@@ -72,6 +72,8 @@ None.
 - For a correction, 404, 403 and `stale` come before the text's 400 or 422 and the quota's 409. Only
   413, and the 400 for a revision that isn't an integer, come earlier. So does a rejection's 400 for
   a bad reason.
+- `nothing_readable` is the last of a text's 422s, and comes before the quota's 409. An entry that
+  repeats a row or is too long counts as readable.
 - A notebook that was saved before there were corrections has no text of its own until it's corrected.
   It's shown with each entry's `written` at its line's number, the other lines blank, LF between the
   lines, and nothing after the last entry.

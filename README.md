@@ -54,6 +54,11 @@ they're written the same.
 - Every other old one is **removed**, and its decision never comes back. If it was accepted, the
   library keeps its method, and a new entry with that cycle is a duplicate of it.
 
+A correction gets 422 `nothing_readable`, and changes nothing, if all of its entries are `bad_line` or
+`bad_notation` and it would remove an accepted or rejected entry. That catches a text that has lost its
+line breaks, as `curl -d @file` sends it. **No other correction can be undone:** sending the earlier
+text again brings back no decision.
+
 A notebook's `revision` is 1 at its upload, and one more after each correction. Correcting, accepting
 and rejecting take `?revision=N`, which is 1 if it's left out. If that isn't the notebook's, the answer
 is 409 `stale`, and nothing changes. Read the notebook again, since its lines may have moved.

@@ -15,15 +15,21 @@ spec fn are_alike(was: State, old_key: EntryKey, now: State, key: EntryKey) -> B
     and lines.are_alike(before.line, after.line)
 }
 
-// `contents` is what was read from `text`.
+// `contents` is what was read from `text`. Fails with 422 if none of its entries can be read, and a
+// decision would be lost.
 pub fn apply(edit state: State, id: Str, text: Str, contents: Contents) -> Tally {
   spec was = old state
-  claim succeeds == (was.notebooks.row(id) is not none)
+  claim if was.notebooks.row(id) is none { fails }
+  claim if fails and was.notebooks.row(id) is not none {
+    contents.has_nothing_readable() and any number: Int { was.is_decided((id, number)) }
+  }
+
+  claim if fails { identical(state, was) }
   claim identical(state.library, was.library)
   claim if was.has_true_entries() { state.has_true_entries() }
   claim if was.has_distinct_origins() { state.has_distinct_origins() }
 
-  claim if was.notebooks.row(id) is some(before) {
+  claim if succeeds and was.notebooks.row(id) is some(before) {
     state.notebooks.row(id) is some(after)
       and after.revision == before.revision + 1
       and Notebook { ..after, revision: before.revision } == before
@@ -113,6 +119,14 @@ pub fn apply(edit state: State, id: Str, text: Str, contents: Contents) -> Tally
 
   likenesses = contents.lines.map(((_, line)) => line.likeness())
   partners = pairing.pair_off(candidates, likenesses)
+  if contents.lines.all(((_, line)) => line.examined() is none)
+      and drops_a_decision(state, olds, partners) {
+    fail error.new(
+      422,
+      "No entry can be read, and the captain's decisions would be lost. Check the line breaks.",
+      code: "nothing_readable",
+    )
+  }
 
   news = List.filled_by(partners.size, at => {
     (number, line) = contents.lines[at]
@@ -176,6 +190,14 @@ pub fn apply(edit state: State, id: Str, text: Str, contents: Contents) -> Tally
 
   kept = partners.count(partner => partner is not none)
   Tally { kept, added: partners.size - kept, removed: olds.size - kept }
+}
+
+fn drops_a_decision(state: State, olds: [(EntryKey, Entry)], partners: [Int?]) -> Bool {
+  for position, (key, entry) in olds {
+    if state.status(key, entry) is not :pending and not partners.has(some(position)) { return true }
+  }
+
+  false
 }
 
 fn new_entry(

@@ -655,7 +655,7 @@ test "a removed entry's decision doesn't come back, even on the line that it had
   with_server(() => {
     (ann, tess) = (sign_up("ann"), log_in_captain())
     id = upload_and_review_tuesday(ann, tess)
-    expect_corrected(correct(ann, id, 1, "smudge"), 2, kept: 0, added: 1, removed: 3)
+    expect_corrected(correct(ann, id, 1, "Hunt | 4 | x14"), 2, kept: 0, added: 1, removed: 3)
     expect_corrected(correct(ann, id, 2, tuesday), 3, kept: 0, added: 3, removed: 1)
     expect statuses_in(ann, id) == ["pending", "pending", "pending"]
     expect ann.get("/notebooks/{id}/entries/2").text_at("same_as_library.name") == "Plain Bob"
@@ -743,10 +743,14 @@ test "a correction's entries count toward the owner's quota, in place of the old
       expect shown.int_at("revision") == 2 and shown.int_at("counts.entries") == 500
     }
 
+    // A text with nothing readable is refused as that, before it's counted.
+    expect reject(tess, ids[1], 1).status() == 200
+    expect_nothing_readable(correct(cy, ids[1], 1, "blot\n".repeat(501)))
+
     // Two corrections at the same time can't both have the last place.
     expect correct(cy, ids[0], 2, "blot\n".repeat(499)).status() == 200
     statuses = tasks.map_index(2, i => {
-      correct(cy, ids[i], [3, 1][i], "blot\n".repeat(500 + i)).status()
+      correct(cy, ids[i], [3, 1][i], "smudge\n".repeat(500 + i)).status()
     })
 
     expect statuses.sorted() == [200, 409]
@@ -790,6 +794,24 @@ test "a decision that's made as its lines are swapped stays with its entry, or i
       if is_accepted { "accepted" } else { "pending" },
     ]
     expect names_in(ann.get("/library")) == if is_accepted { "A" } else { "" }
+  })
+}
+
+test "a rejection that's made as a mistaken correction is sent either stands or is stale" {
+  with_server(() => {
+    (ann, tess) = (sign_up("ann"), log_in_captain())
+    id = upload(ann, plain_bob).text_at("id")
+    replies = simulate(only: [], () => tasks.map_index(2, i => {
+      if i == 0 { reject(tess, id, 1) } else { correct(ann, id, 1, "smudge") }
+    }))
+
+    if replies[0].status() == 200 {
+      expect_nothing_readable(replies[1])
+      expect statuses_in(ann, id) == ["rejected"]
+    } else {
+      expect_stale(replies[0], 2)
+      expect_corrected(replies[1], 2, kept: 0, added: 1, removed: 1)
+    }
   })
 }
 
