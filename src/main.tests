@@ -170,14 +170,14 @@ test "entries come in pages, in the order of their lines" {
 }
 
 // Follows `next` to the end of a list, and returns each item's JSON.
-fn all_items(client: TestClient, list: Str, limit: Int) -> List<Text> {
-  var items = List<Text>(), from = ""
+fn all_items(client: TestClient, list: Str, limit: Int, from: Str = "") -> List<Text> {
+  var items = List<Text>(), cursor = Text(from)
   loop {
-    page = client.get("{list}limit={limit}&from={from}")
+    page = client.get("{list}limit={limit}&from={cursor}")
     expect page.int_at("items.size") <= limit
     for i in 0..page.int_at("items.size") { items.push(page.json_at("items.{i}")) }
     if page.json_at("next") == "null" { return items }
-    from = page.text_at("next")
+    cursor = page.text_at("next")
   }
 }
 
@@ -203,6 +203,67 @@ test "every list's pages add up to the whole list, even where names are alike" {
       expect whole.size == size
       for limit in 1..=4 { expect all_items(captain, list, limit) == whole }
     }
+  })
+}
+
+// Follows `next` from this page to the end, an entry at a time, and returns each later entry's name
+// and revision.
+fn entries_after(client: TestClient, list: Str, first: Reply) -> List<Text> {
+  all_items(client, list, 1, from: first.text_at("next")).map(item => {
+    entry = json.parse(item)
+    "{entry.at("name").text()}{entry.at("revision").int()}"
+  })
+}
+
+test "a notebook that's corrected between two pages is begun again" {
+  in_review = each(true, false)
+  with_server(() => {
+    (ann, tess) = (sign_up("ann"), log_in_captain())
+    id = upload(ann, "A | 6 | x16\nB | 6 | x16x16x16,12").text_at("id")
+    list = if in_review { "/review?" } else { "/notebooks/{id}/entries?" }
+    first = tess.get("{list}limit=1")
+    expect names_in(first) == "A" and first.int_at("items.0.revision") == 1
+
+    expect correct(ann, id, 1, "B | 6 | x16x16x16,12\nA | 6 | x16").status() == 200
+    expect entries_after(tess, list, first) == ["B2", "A2"]
+  })
+}
+
+test "a decision between two pages doesn't begin the notebook again" {
+  in_review = each(true, false)
+  with_server(() => {
+    (ann, tess) = (sign_up("ann"), log_in_captain())
+    id = upload(ann, "A | 6 | x16\nB | 6 | x16x16x16,12").text_at("id")
+    list = if in_review { "/review?" } else { "/notebooks/{id}/entries?" }
+    first = tess.get("{list}limit=1")
+    expect accept(tess, id, 1).status() == 201
+    expect entries_after(tess, list, first) == ["B1"]
+  })
+}
+
+test "the review goes on after a deleted notebook, and a stray cursor gets the first page" {
+  with_server(() => {
+    tess = log_in_captain()
+    ids = ["AB", "CD", "EF"].map(names => {
+      upload(tess, names.char_list().map(name => "{name} | 4 | x14").join("\n")).text_at("id")
+    })
+
+    (review, entries) = ("/review?", "/notebooks/{ids[1]}/entries?")
+    of_review = tess.get("{review}limit=3").text_at("next")
+    of_entries = tess.get("{entries}limit=1").text_at("next")
+    of_other = tess.get("/notebooks/{ids[2]}/entries?limit=1").text_at("next")
+    of_notebooks = tess.get("/notebooks?limit=1").text_at("next")
+    for stray in ["x", "...", "%00.1.1.1", "9".repeat(10_000), of_notebooks, of_other] {
+      expect names_in(tess.get("{review}from={stray}")) == "ABCDEF"
+      expect names_in(tess.get("{entries}from={stray}")) == "CD"
+    }
+
+    expect names_in(tess.get("{review}from={of_entries}")) == "ABCDEF"
+    expect names_in(tess.get("{entries}from={of_review}")) == "CD"
+
+    expect tess.delete("/notebooks/{ids[1]}").status() == 204
+    expect names_in(tess.get("{review}from={of_review}")) == "EF"
+    expect tess.get("{entries}from={of_entries}").status() == 404
   })
 }
 
