@@ -267,6 +267,80 @@ test "the review goes on after a deleted notebook, and a stray cursor gets the f
   })
 }
 
+type Jotting = sound | smudge | blank
+type Jottings = List<Jotting> where it.size <= 4
+
+// What happens before a page is fetched: some of the three notebooks are corrected.
+data PageTurn { limit: u8, corrections: [Jottings?; 3] }
+
+type Listing = review | faulty | entries
+
+// The last line is there because a notebook needs an entry.
+fn text_with(jottings: [Jotting]) -> Text {
+  written = jottings.map(jotting => match jotting {
+    :sound => "Hunt | 4 | x14\n"
+    :smudge => "smudge\n"
+    :blank => "\n"
+  })
+
+  written.join("") + "blot"
+}
+
+fn Listing.lines_in(self, text: Str) -> List<Int> {
+  var numbers = List<Int>()
+  for i, line in text.lines() {
+    if not line.is_empty() and not (self is :faulty and line.has('|')) { numbers.push(i + 1) }
+  }
+
+  numbers
+}
+
+test "whatever is corrected between pages, they show all of a notebook's last revision that they show" (
+  listing: Listing,
+  uploads: [Jottings; 3],
+  turns: [PageTurn; 5],
+) {
+  set_time_limit(120s)
+  with_server(() => {
+    tess = log_in_captain()
+    var texts: List<List<Text>> = uploads.map(it => [text_with(it)])  // one for each revision
+    ids = texts.map(it => upload(tess, it[0]).text_at("id"))
+    list = match listing {
+      :review => "/review?"
+      :faulty => "/review?only=faulty&"
+      :entries => "/notebooks/{ids[1]}/entries?"
+    }
+
+    var shown = List<(Text, Int, Int)>(), from = "", turns_left = turns.reversed()
+    loop {
+      turn = turns_left.pop() else PageTurn { limit: 0, corrections: [none, none, none] }
+      for i, correction in turn.corrections {
+        text = text_with(correction else continue)
+        expect correct(tess, ids[i], texts[i].size, text).status() == 200
+        texts[i].push(text)
+      }
+
+      page = tess.get("{list}limit={turn.limit % 3 + 1}&from={from}")
+      for i in 0..page.int_at("items.size") {
+        (revision, line) = (page.int_at("items.{i}.revision"), page.int_at("items.{i}.line"))
+        shown.push((page.text_at("items.{i}.notebook"), revision, line))
+      }
+
+      if page.json_at("next") == "null" { break }
+      from = page.text_at("next")
+    }
+
+    expect shown.is_sorted()
+    for i, id in ids {
+      own = shown.filter(it => it.0 == id)
+      expect own.is_empty() == (listing is :entries and i != 1)
+      (_, revision, _) = own.last() else continue
+      expect own.filter(it => it.1 == revision).map(it => it.2)
+        == listing.lines_in(texts[i][revision - 1])
+    }
+  })
+}
+
 test "a title, a line and a name are shown as they were written" {
   with_server(() => {
     captain = log_in_captain()
