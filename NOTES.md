@@ -30,6 +30,8 @@ None.
 16. The answer to accepting a notebook names each of its entries once, and `accepted` has exactly
     those that the request added to the library.
 17. Byte order marks never change which entries a new text has, or how they're read.
+18. Whoever follows the pages to the end has seen every entry that they should list of a notebook, at
+    the last revision of it that they showed.
 
 ## Other rules
 - A start that makes a new captain's account is a handover. Every earlier captain becomes an ordinary
@@ -77,6 +79,9 @@ None.
 - A notebook that was saved before there were corrections has no text of its own until it's corrected.
   It's shown with each entry's `written` at its line's number, the other lines blank, LF between the
   lines, and nothing after the last entry.
+- A notebook is begun again even if the page ended on its last entry, but not once a page has gone on
+  to another. If its new revision has nothing for the list, the pages go on with the next notebook.
+- A `from` that isn't one of the list's own gets the first page.
 - The captain may accept an entry that they rejected, but only singly. A withdrawn method's entry is
   pending again.
 - Accepting a whole notebook needs its revision, as the other decisions do.

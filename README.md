@@ -155,7 +155,10 @@ An entry's `fault` is `bad_line`, `bad_notation`, `repeats_row` or `too_long`, w
 | `GET /healthz` | Anyone | Says that the server is up |
 
 A list is `{"items": […], "next": …}`. Pass `next` as `from` for the following page, and `limit` (up
-to 200) for its size. NOTES.md has the limits and the smaller rules.
+to 200) for its size. In `/review` and `/notebooks/:id/entries`, if the notebook that a page ended in
+has since been corrected, the next page begins it again, at its new `revision`.
+
+NOTES.md has the limits and the smaller rules.
 
 ## What's proved
 

@@ -261,6 +261,16 @@ test "the review goes on after a deleted notebook, and a stray cursor gets the f
     expect names_in(tess.get("{review}from={of_entries}")) == "ABCDEF"
     expect names_in(tess.get("{entries}from={of_review}")) == "CD"
 
+    // A made-up cursor can name any notebook and line, and then gets what comes after them.
+    for (forged, names) in [
+      ("%00.1.1", "ABCDEF"),
+      ("{"z".repeat(10_000)}.1.1", ""),
+      ("{ids[1]}.1.{Int.max_value()}", "EF"),
+      ("{ids[1]}.1.{Int.min_value()}", "CDEF"),
+    ] {
+      expect names_in(tess.get("{review}from=all.{forged}")) == names
+    }
+
     expect tess.delete("/notebooks/{ids[1]}").status() == 204
     expect names_in(tess.get("{review}from={of_review}")) == "EF"
     expect tess.get("{entries}from={of_entries}").status() == 404

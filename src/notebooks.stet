@@ -3,6 +3,7 @@ import error
 import server/http { Created, Reply, Request, Response, SignedIn }
 import server/verbs { Verbs }
 import ./corrections
+import ./entry_pages
 import ./lines
 import ./revisions { Seen }
 import ./state { captain_role, database, Entry, EntryKey, Notebook, State, Title }
@@ -119,11 +120,7 @@ fn show_text(_: SignedIn<Text>, request: Request, id: Str) -> TextView {
 fn list_entries(_: SignedIn<Text>, request: Request, id: Str, paging: Paging) -> Page<EntryView> {
   database.read(request, state => {
     _ = error.found(state.notebooks.get(id))
-    page = state.entries.all()
-      .under(id)
-      .page(paging.from, paging.limit, (key, entry) => { views.of_entry(state, key, entry) })
-
-    Page { items: page.items, next: page.next }
+    entry_pages.page(state, id, paging, (key, entry) => views.of_entry(state, key, entry))
   })
 }
 

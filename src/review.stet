@@ -4,6 +4,7 @@ import json { Json }
 import server/http { Created, Reply, Request, Response, Staff }
 import server/verbs { Verbs }
 import ./duplicates
+import ./entry_pages
 import ./revisions { Seen }
 import ./state { Accepted, database, Entry, EntryKey, Reason, State }
 import ./views { EntryView, Page, Paging }
@@ -57,10 +58,12 @@ fn list_pending(
   claim before for_review(_, _, _, only) { only == wanted.only }
 
   database.read(request, state => {
-    page = state.entries.all()
-      .page(paging.from, paging.limit, (key, entry) => for_review(state, key, entry, wanted.only))
-
-    Page { items: page.items, next: page.next }
+    entry_pages.page(
+      state,
+      none,
+      paging,
+      (key, entry) => for_review(state, key, entry, wanted.only),
+    )
   })
 }
 
