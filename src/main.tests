@@ -9,7 +9,7 @@ import server/scenarios {
 }
 import server/two_worlds
 import ./lines
-import ./older_data
+import ./older_data { read_then }
 
 with scenarios
 
@@ -755,29 +755,121 @@ test "a notebook is corrected by its owner and by the captain, and keeps its dec
   })
 }
 
-fn save_tuesday_as_before(_program: Str) -> u8 {
-  older_data.save_reviewed_notebook(tuesday) catch e { panic("{e}") }
+const marked_tuesday = """
+  # Tuesday
+  \u{feff}Stedman | 5 | 3.1.5.3.1.3,1
+  Plain Bob | 6 | x16x16x16 - 12
+  \u{feff}# Grandsire | 5 | 3,1.5.1.5.1
+  Original | 6 | x16
+  """
+
+// Each program saves one notebook of ann's, as an earlier build did.
+fn save_as_before(program: Str) -> u8 {
+  {
+    match program {
+      "tuesday" => _ = older_data.save_notebook([
+        (2, lines.read_line(tuesday.lines()[1]), :accepted),
+        (3, lines.read_line(tuesday.lines()[2]), :rejected),
+        (4, lines.read_line(tuesday.lines()[3]), :pending),
+      ])
+      "tabbed" => _ = older_data.save_notebook([
+        (1, read_then("Plain Bob | 6 | x16x16\u{b}x16,12", "Plain Bob", plain_bob), :rejected),
+        (2, lines.read_line("Kent | 6 | 34x34.16x12x16x12x16,16"), :pending),
+        (3, read_then("Our Own | 6 | 2−1−1−1−1−1−", "Our Own", "Our Own | 6 | ?"), :rejected),
+      ])
+      "marked" => {
+        written = marked_tuesday.lines()
+        id = older_data.save_notebook([
+          (2, read_then(written[1], "\u{feff}Stedman", "S | 5 | 3.1.5.3.1.3,1"), :rejected),
+          (3, read_then(written[2], "Plain Bob", "P | 6 | x16x16x16x12"), :accepted),
+          (4, read_then(written[3], "\u{feff}# Grandsire", "G | 5 | 3,1.5.1.5.1"), :pending),
+          (5, lines.read_line(written[4]), :pending),
+        ])
+
+        older_data.save_text(id, marked_tuesday)
+      }
+      else => panic("there's no such notebook")
+    }
+  } catch e {
+    panic("{e}")
+  }
+
   0
 }
 
-test "a notebook from before there were corrections keeps its decisions, and can be corrected" {
+// The scene is given ann, tess and the notebook's id.
+fn with_older_notebook(program: Str, scene: fn(TestClient, TestClient, Str)) {
   scenarios.run(
     main,
     autostart: false,
     settings: tower_settings,
-    other_programs: save_tuesday_as_before,
+    other_programs: save_as_before,
     scene: () => {
-      expect run_command("OLD_NAME=ann OLD_PASSWORD='ann password'", program: "old").exit_code == 0
+      expect run_command("OLD_NAME=ann OLD_PASSWORD='ann password'", program: program).exit_code
+        == 0
       start([])  // This hands over to tess, so ann is an ordinary member.
-      (ann, bo, tess) = (log_in("ann"), sign_up("bo"), log_in_captain())
-      id = bo.get("/notebooks").text_at("items.0.id")
-      expect statuses_in(bo, id) == ["accepted", "rejected", "pending"]
-      shown = bo.get("/notebooks/{id}/text")
-      expect shown.int_at("revision") == 1
-      expect shown.text_at("text") == tuesday.trim_prefix("# Tuesday")
-      correct_tuesday_twice(id, ann, bo, tess)
+      ann = log_in("ann")
+      scene(ann, log_in_captain(), ann.get("/notebooks").text_at("items.0.id"))
     },
   )
+}
+
+test "a notebook from before there were corrections keeps its decisions, and can be corrected" {
+  with_older_notebook("tuesday", (ann, tess, id) => {
+    bo = sign_up("bo")
+    expect statuses_in(bo, id) == ["accepted", "rejected", "pending"]
+    shown = bo.get("/notebooks/{id}/text")
+    expect shown.int_at("revision") == 1
+    expect shown.text_at("text") == tuesday.trim_prefix("# Tuesday")
+    correct_tuesday_twice(id, ann, bo, tess)
+  })
+}
+
+fn send_text_back(member: TestClient, notebook: Str) -> Reply {
+  shown = member.get("/notebooks/{notebook}/text")
+  correct(member, notebook, shown.int_at("revision"), shown.text_at("text"))
+}
+
+test "an older notebook with a line break in an entry is sent back, and keeps its rejections" {
+  with_older_notebook("tabbed", (ann, tess, id) => {
+    path = "/notebooks/{id}"
+    expect ann.get("{path}/entries/3").text_at("fault.code") == "bad_notation"
+    expect ann.get("{path}/text").text_at("text").lines()[0] == "Plain Bob | 6 | x16x16 x16,12"
+
+    expect_corrected(send_text_back(ann, id), 2, kept: 3, added: 0, removed: 0)
+    for (line, other) in [(1, 3), (3, 1)] {
+      entry = ann.get("{path}/entries/{line}")
+      expect entry.text_at("status") == "rejected" and entry.json_at("fault") == "null"
+      expect entry.int_at("method.changes") == 60
+        and entry.int_at("same_as_entries.0.line") == other
+    }
+
+    _ = expect_outcome(accept_all(tess, id, 2), [2], [(1, "rejected"), (3, "rejected")])
+    expect library_names(ann) == ["Kent"]
+  })
+}
+
+test "an older notebook with byte order marks and a dash is sent back, and keeps its rejection" {
+  with_older_notebook("marked", (ann, tess, id) => {
+    path = "/notebooks/{id}"
+    expect statuses_in(ann, id) == ["rejected", "accepted", "pending", "pending"]
+    expect names_in(ann.get("{path}/entries"))
+      == "\u{feff}StedmanPlain Bob\u{feff}# GrandsireOriginal"
+    expect ann.get("{path}/entries/3").int_at("method.changes") == 32
+    library = ann.get("/library")
+
+    expect_corrected(send_text_back(ann, id), 2, kept: 2, added: 1, removed: 2)
+    expect statuses_in(ann, id) == ["rejected", "pending", "pending"]
+    expect ann.get("{path}/entries/2").text_at("name") == "Stedman"
+    expect ann.get("{path}/entries/3").text_at("fault.code") == "bad_notation"
+    expect ann.get("{path}/entries/4").status() == 404
+    expect ann.get("{path}/entries/5").text_at("name") == "Original"
+
+    expect ann.get("/library").body == library.body
+    expect library.int_at("items.0.method.changes") == 32
+    expect tess.delete("/library/{library.text_at("items.0.id")}").status() == 204
+    expect library_names(ann).is_empty()
+  })
 }
 
 test "of two entries that are alike, the accepted one is kept, and can still be withdrawn" {
