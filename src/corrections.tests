@@ -1,0 +1,112 @@
+import server/saved_state
+import ./older_data { read_then }
+import ./state { Accepted, Reason, Status }
+
+const bob = "Bob | 6 | x16x16x16,12"
+const odd_bob = "Bob | 6 | -16-16-16 - 12"
+
+// The ways in which earlier builds read a line otherwise than today's, with lines that are alike
+// them either then or now.
+type Jotting =
+  | plain
+  | dashed
+  | broken_notation
+  | broken_name
+  | broken_smudge
+  | minus_signs
+  | spaced_mark
+  | mixed_crosses
+  | marked
+  | marked_comment
+  | mark_alone
+
+const line_breaks = "\r\u{b}\u{c}\u{85}\u{2028}\u{2029}"
+
+fn Jotting.as_saved(self, line_break: Char) -> Line {
+  match self {
+    :plain => lines.read_line(bob)
+    :dashed => lines.read_line(odd_bob)
+    :broken_notation => read_then("Bob | 6 | x16x16{line_break}x16,12", "Bob", bob)
+    :broken_name => read_then("Our{line_break}{bob}", "Our{line_break}Bob", bob)
+    :broken_smudge => lines.read_line("{bob}{line_break}{bob}")
+    :minus_signs => read_then("Bob | 6 | −16−16−16,12", "Bob", "Bob | 6 | ?")
+    :spaced_mark => read_then("Bob | 6 | &x16x16x16,\u{a0}+12", "Bob", "Bob | 6 | ?")
+    :mixed_crosses => read_then("Bob | 6 | x16x16x16 - 12", "Bob", odd_bob)
+    :marked => read_then("\u{feff} {bob}", "\u{feff} Bob", bob)
+    :marked_comment => read_then("\u{feff}# {bob}", "\u{feff}# Bob", bob)
+    :mark_alone => lines.read_line("\u{feff}")
+  }
+}
+
+// Returns the entry's line as it should be once it's been sent back, or none if it's no entry.
+fn Jotting.written_today(self) -> Text? {
+  match self {
+    :broken_notation => "Bob | 6 | x16x16 x16,12"
+    :broken_name => "Our {bob}"
+    :broken_smudge => "{bob} {bob}"
+    :marked => bob
+    :marked_comment | :mark_alone => none
+    else => @as_saved('\n').written
+  }
+}
+
+fn reason_for(number: Int) -> Reason { "Not line {number}" }
+
+// Returns ann's notebook "n", with an entry on each line. The library has each cycle only once, so
+// an entry stays pending if it couldn't have been accepted.
+fn saved_before(entries: [(Line, Status)], has_text: Bool) -> State {
+  var state = State {}
+  now = Moment.epoch()
+  notebook = Notebook { title: "Old", owner: "ann", owner_name: "ann", uploaded_at: now }
+  state.notebooks.put("n", notebook)
+  if has_text {
+    state.texts.put("n", entries.map(it => it.0.written).join("\n"))
+  }
+
+  for i, (line, status) in entries {
+    source: EntryKey = ("n", i + 1)
+    rejection = if status is :rejected { some(reason_for(i + 1)) } else { none }
+    state.entries.put(source, Entry { line, rejection })
+    examined = line.examined() else continue
+    if status is :accepted and line.is_sound() and not state.library.has(examined.fingerprint) {
+      accepted = Accepted { name: line.name, examined, source, accepted_at: now }
+      state.library.put(examined.fingerprint, accepted)
+    }
+  }
+
+  state
+}
+
+// Has ann correct her notebook, which also has to pass the rules.
+fn corrected(before: State, text: Str) -> State {
+  var after = copy before, tx = saved_state.fake_tx("ann", Moment.epoch())
+  _ = apply(edit after, "n", text, lines.read_notebook(text))
+  saved_state.run_rules(before, after, edit tx)
+  expect tx.broken_rule is none
+  after
+}
+
+test "a text that's sent back has today's readings and every rejection, whichever build saved it" (
+  drawn: List<(Jotting, Bool)>,
+  pick: u8,
+) {
+  line_break = line_breaks.char_list()[pick % line_breaks.char_count()]
+  jottings = drawn + [(:plain, false)]
+  entries: List<(Line, Status)> = jottings.map(((jotting, is_rejected)) => {
+    (jotting.as_saved(line_break), if is_rejected { Status.rejected } else { Status.pending })
+  })
+
+  // The builds that kept a notebook's text never left a line break in an entry.
+  has_text = each(true, false) and entries.all(it => not it.0.written.chars.has(line_break))
+  before = saved_before(entries, has_text)
+  after = corrected(before, before.text_of("n"))
+
+  expect after.entries.size() == jottings.count(it => it.0.written_today() is not none)
+  for i, (jotting, is_rejected) in jottings {
+    entry = after.entries.get(("n", i + 1))
+    expect entry?.line == jotting.written_today().map(written => lines.read_line(written))
+    if entry is not none {
+      expect (entry?.rejection == reason_for(i + 1)) == is_rejected
+    }
+  }
+}
