@@ -32,6 +32,7 @@ None.
 17. Byte order marks never change which entries a new text has, or how they're read.
 18. Whoever follows the pages to the end has seen every entry that they should list of a notebook, at
     the last revision of it that they showed.
+19. Sending a text back unchanged loses no rejection of what's still an entry, whichever build saved it.
 
 ## Other rules
 - A start that makes a new captain's account is a handover. Every earlier captain becomes an ordinary
@@ -78,7 +79,7 @@ None.
   repeats a row or is too long counts as readable.
 - A notebook that was saved before there were corrections has no text of its own until it's corrected.
   It's shown with each entry's `written` at its line's number, the other lines blank, LF between the
-  lines, and nothing after the last entry.
+  lines, and nothing after the last entry. A line break inside an entry is shown there as a space.
 - A notebook is begun again even if the page ended on its last entry, but not once a page has gone on
   to another. If its new revision has nothing for the list, the pages go on with the next notebook.
 - A `from` that isn't one of the list's own gets the first page.

@@ -63,8 +63,20 @@ A notebook's `revision` is 1 at its upload, and one more after each correction. 
 and rejecting take `?revision=N`, which is 1 if it's left out. If that isn't the notebook's, the answer
 is 409 `stale`, and nothing changes. Read the notebook again, since its lines may have moved.
 
+## Notebooks that an earlier build saved
+
+**A saved entry keeps its reading until its notebook is corrected.** So an older notebook may still
+call `x16x16x16 - 12` sound, have a comment for an entry, or call a line with minus signs faulty. The
+captain can accept such an entry as it's shown. Sending the notebook's `/text` back unchanged brings it
+up to date, and loses no rejection of what's still an entry.
+
+In a correction, an old entry that isn't accepted is compared as its line in `/text` reads today, and
+takes today's reading if it's kept. An accepted one is compared as it was saved. So if its line now
+reads another way, it's removed, and the library keeps its method until the captain withdraws it. If
+that would leave nothing readable, the correction gets `nothing_readable`, so mend the line too.
+
 A notebook that was saved before there were corrections is at revision 1, and its text has lost its
-comments. Take a backup before upgrading from such a build, which can't open what this one saves.
+comments. Take a backup before upgrading, since an earlier build may not open what this one saves.
 
 ## Accepting a whole notebook
 

@@ -5,12 +5,13 @@ part proofs/corrections
 import error
 import ./lines { Contents, Line }
 import ./pairing { Old }
-import ./state { Entry, EntryKey, is_kept, Notebook, Origin, State }
+import ./state { are_alike, Entry, EntryKey, is_kept, Notebook, Origin, State }
 
 pub data Tally { kept: Int, added: Int, removed: Int }
 
-spec fn are_alike(was: State, old_key: EntryKey, now: State, key: EntryKey) -> Bool {
-  was.entries.row(old_key) is some(before)
+spec fn is_kept_as_saved(was: State, old_key: EntryKey, now: State, key: EntryKey) -> Bool {
+  is_kept(was, old_key, now, key)
+    and was.entries.row(old_key) is some(before)
     and now.entries.row(key) is some(after)
     and lines.are_alike(before.line, after.line)
 }
@@ -65,11 +66,12 @@ pub fn apply(edit state: State, id: Str, text: Str, contents: Contents) -> Tally
     }
   }
 
-  // An entry that's kept is accepted exactly if it was.
+  // An entry that's kept is accepted exactly if it was. If it takes a new reading it wasn't, and
+  // `State.rules` checks that it still isn't.
   claim if succeeds and was.has_true_entries() {
     every old_number: Int {
       every number: Int {
-        if is_kept(was, (id, old_number), state, (id, number)) {
+        if is_kept_as_saved(was, (id, old_number), state, (id, number)) {
           state.is_accepted((id, number)) == was.is_accepted((id, old_number))
         }
       }
@@ -114,7 +116,7 @@ pub fn apply(edit state: State, id: Str, text: Str, contents: Contents) -> Tally
 
   olds = state.entries.all().under(id).to_list()
   candidates = olds.map(((key, entry)) => {
-    Old { likeness: entry.line.likeness(), is_accepted: state.status(key, entry) is :accepted }
+    Old { likeness: state.likeness(key, entry), is_accepted: state.status(key, entry) is :accepted }
   })
 
   likenesses = contents.lines.map(((_, line)) => line.likeness())
@@ -180,7 +182,7 @@ pub fn apply(edit state: State, id: Str, text: Str, contents: Contents) -> Tally
   proof origins_differ(was, id, olds, partners, news, revision)
   prove every old_number: Int {
     every number: Int {
-      if was.has_true_entries() and is_kept(was, (id, old_number), state, (id, number)) {
+      if was.has_true_entries() and is_kept_as_saved(was, (id, old_number), state, (id, number)) {
         state.is_accepted((id, number)) == was.is_accepted((id, old_number))
       }
     }

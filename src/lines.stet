@@ -37,6 +37,20 @@ pub fn Line.likeness(self) -> Likeness {
   }
 }
 
+// An early build left some line breaks inside an entry, and took them for spaces.
+pub fn Line.on_one_line(self) -> Text { unicode.split_where(@written, ends_line).join(" ") }
+
+// An earlier build may have read this line another way. This is none if it's no longer an entry.
+pub fn Line.likeness_today(self) -> Likeness? {
+  likeness_of(try entry_on(without_byte_order_marks(@on_one_line())))
+}
+
+// The saved line, read as it would be today, is alike the other.
+pub spec fn is_alike_today(saved: Line, other: Line) -> Bool {
+  saved.likeness_today() returns _
+    and if saved.likeness_today() returns today { today == some(other.likeness()) }
+}
+
 pub spec fn are_alike(one: Line, other: Line) -> Bool {
   match (one.reading, other.reading) {
     (:method(a), :method(b)) => one.name == other.name
@@ -74,8 +88,8 @@ pub spec fn Contents.has_nothing_readable(self) -> Bool {
 pub fn read_notebook(text: Str) -> Contents {
   var found = List<(Int, Line)>(), changes = 0
   for index, untrimmed in split_lines(without_byte_order_marks(text)) {
-    (number, written) = (index + 1, unicode.trim(untrimmed))
-    if written.is_empty() or written.starts_with("#") { continue }
+    number = index + 1
+    written = entry_on(untrimmed) else continue
     if written.size > max_line_bytes {
       fail error.new(422, "Line {number} has over {max_line_bytes} bytes.", code: "line_too_long")
     }
@@ -117,24 +131,43 @@ fn ends_line(symbol: Char) -> Bool {
   symbol is '\n' | '\u{b}' | '\u{c}' | '\r' | '\u{85}' | '\u{2028}' | '\u{2029}'
 }
 
-pub fn read_line(written: Str) -> Line {
-  claim result.is_true()
-
-  [name, bells, steps] = written.split('|').map(part => unicode.trim(part))
-    else return Line { written, name: "", reading: :unreadable(:not_three_parts) }
-
-  Line { written, name, reading: read_parts(name, bells, steps) }
+// Returns what's written on the line, or none if it's blank or a comment.
+fn entry_on(line: Str) -> Str? {
+  written = unicode.trim(line)
+  if written.is_empty() or written.starts_with("#") { none } else { written }
 }
 
-fn read_parts(name: Str, stage: Str, steps: Str) -> Reading {
-  claim if result is :method(examined) {
-    read_bells(stage) is some(bells) and examined.method == notation.read(steps, bells)
+pub fn read_line(written: Str) -> Line {
+  claim result.is_true()
+  claim result.likeness() == likeness_of(written)
+
+  [name, stage, steps] = parts_of(written)
+    else return Line { written, name: "", reading: :unreadable(:not_three_parts) }
+
+  method = read_parts(name, stage, steps) catch why {
+    return Line { written, name, reading: :unreadable(why) }
   }
 
-  if name.is_empty() { return :unreadable(:no_name) }
-  bells = read_bells(stage) else return :unreadable(:unknown_bells)
-  method = notation.read(steps, bells) catch mistake { return :unreadable(:bad_notation(mistake)) }
-  :method(verdicts.examine(method))
+  Line { written, name, reading: :method(verdicts.examine(method)) }
+}
+
+// This doesn't ring the method, so it's quick enough to call inside a change.
+fn likeness_of(written: Str) -> Likeness {
+  [name, stage, steps] = parts_of(written) else return :unreadable(written: written)
+  method = read_parts(name, stage, steps) catch _ { return :unreadable(written: written) }
+  :method(name: name, method: method)
+}
+
+fn parts_of(written: Str) -> List<Str> { written.split('|').map(part => unicode.trim(part)) }
+
+fn read_parts(name: Str, stage: Str, steps: Str) -> Method {
+  claim if succeeds {
+    read_bells(stage) is some(bells) and result == notation.read(steps, bells)
+  }
+
+  if name.is_empty() { fail Misreading.no_name }
+  bells = read_bells(stage) else fail Misreading.unknown_bells
+  notation.read(steps, bells) catch mistake { fail Misreading.bad_notation(mistake) }
 }
 
 // What ringers call each number of bells.

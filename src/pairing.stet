@@ -1,7 +1,8 @@
 // Works out which of a notebook's entries a correction keeps, and as which of its new ones.
 import ./lines { Likeness }
 
-pub data Old { likeness: Likeness, is_accepted: Bool }
+// `likeness` is none if the entry's line is no longer an entry.
+pub data Old { likeness: Likeness?, is_accepted: Bool }
 
 pub spec fn is_sole_accepted(olds: [Old], position: Int) -> Bool {
   0 <= position < olds.size and every other in 0..olds.size {
@@ -48,7 +49,7 @@ pub fn pair_off(olds: [Old], news: [Likeness]) -> List<Int?> {
 
   // An accepted entry is dropped only if no new one is alike.
   claim every position in 0..olds.size {
-    if is_sole_accepted(olds, position) and news.has(olds[position].likeness) {
+    if is_sole_accepted(olds, position) and news.any(it => olds[position].likeness == it) {
       result.has(some(position))
     }
   }
@@ -60,8 +61,8 @@ pub fn pair_off(olds: [Old], news: [Likeness]) -> List<Int?> {
   for at, likeness in news {
     invariant every position in 0..olds.size { is_taken[position] == partners.has(some(position)) }
     invariant every position in 0..olds.size {
-      if is_sole_accepted(olds, position) and news.has(olds[position].likeness) {
-        is_taken[position] or news[at..].has(olds[position].likeness)
+      if is_sole_accepted(olds, position) and news.any(it => olds[position].likeness == it) {
+        is_taken[position] or news[at..].any(it => olds[position].likeness == it)
       }
     }
 

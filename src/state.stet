@@ -2,7 +2,7 @@
 import unicode
 import server/saved_state { Tx }
 import server/store
-import ./lines { Line }
+import ./lines { Likeness, Line }
 import ./verdicts { Examined }
 import ./course
 import ./cycles
@@ -140,6 +140,11 @@ pub fn State.status(self, key: EntryKey, entry: Entry) -> Status {
   if entry.rejection is none { :pending } else { :rejected }
 }
 
+// What a correction compares an entry by. One that's accepted has to stay the library's method.
+pub fn State.likeness(self, key: EntryKey, entry: Entry) -> Likeness? {
+  if @status(key, entry) is :accepted { entry.line.likeness() } else { entry.line.likeness_today() }
+}
+
 fn State.is_within_quota(self, owner: Str) -> Bool {
   ids = @notebooks.all_with_key(it => it.owner, owner).keys()
   ids.size <= max_notebooks_per_member
@@ -154,7 +159,7 @@ pub fn State.text_of(self, id: Str) -> Text {
   for row in @entries.all().under(id) {
     (_, number) = row.key()
     text.add("\n".repeat(number - last_number))
-    text.add(row.value().line.written)
+    text.add(row.value().line.on_one_line())
     last_number = number
   }
 
@@ -199,13 +204,24 @@ fn belongs_in_library(id: Str, accepted: Accepted) -> Bool {
   again.verdict is :sound and again.fingerprint == id
 }
 
+// An old entry that's accepted is compared as it was saved, and any other as it reads today.
+pub spec fn are_alike(was: State, old_key: EntryKey, now: State, key: EntryKey) -> Bool {
+  was.entries.row(old_key) is some(before)
+    and now.entries.row(key) is some(after)
+    and if was.is_accepted(old_key) {
+      lines.are_alike(before.line, after.line)
+    } else {
+      lines.is_alike_today(before.line, after.line)
+    }
+}
+
 // The entry at `key` carries on the one that was at `old_key`, which is alike.
 pub spec fn is_kept(was: State, old_key: EntryKey, now: State, key: EntryKey) -> Bool {
   was.entries.row(old_key) is some(before)
     and now.entries.row(key) is some(after)
     and after.origin(key) == before.origin(old_key)
     and after.rejection == before.rejection
-    and lines.are_alike(before.line, after.line)
+    and are_alike(was, old_key, now, key)
 }
 
 pub spec fn State.is_added(self, key: EntryKey, revision: Int) -> Bool {
@@ -245,7 +261,7 @@ fn keeps_decisions(before: State, after: State, id: Str, revision: Int) -> Bool 
     prove every at in 0..olds.size {
       olds[at].0.0 == id
         and is_kept(before, olds[at].0, after, key)
-          == carries_on(olds[at].0, olds[at].1, origin, now)
+          == carries_on(before, olds[at].0, olds[at].1, origin, now)
     }
 
     prove every old_number: Int {
@@ -254,22 +270,27 @@ fn keeps_decisions(before: State, after: State, id: Str, revision: Int) -> Bool 
       }
     }
 
-    if not olds.any(((old_key, was)) => carries_on(old_key, was, origin, now)) { return false }
+    if not olds.any(((old_key, was)) => carries_on(before, old_key, was, origin, now)) {
+      return false
+    }
   }
 
   true
 }
 
-fn carries_on(old_key: EntryKey, was: Entry, origin: Origin, now: Entry) -> Bool {
+fn carries_on(before: State, old_key: EntryKey, was: Entry, origin: Origin, now: Entry) -> Bool {
   was.origin(old_key) == origin
     and was.rejection == now.rejection
-    and was.line.likeness() == now.line.likeness()
+    and before.likeness(old_key, was) == now.line.likeness()
 }
 
-fn adds_only_pending(after: State, id: Str, revision: Int) -> Bool {
-  after.entries.all().under(id).to_list().all(((key, entry)) => {
-    entry.origin(key).revision != revision or after.status(key, entry) is :pending
-  })
+fn State.accepted_origins(self, id: Str) -> Set<Origin> {
+  var origins = Set<Origin>()
+  for row in @entries.all().under(id) {
+    if @status(row.key(), row.value()) is :accepted { origins.add(row.value().origin(row.key())) }
+  }
+
+  origins
 }
 
 // What's saved about each entry is true, each has its own origin, and the library has only sound
@@ -369,12 +390,12 @@ pub State is saved_state.Stored {
     proved require kept_decisions
 
     // This isn't proved, since a proof doesn't know that a deleted notebook's id is never reused.
-    added_pending = notebooks.all_changes(before.notebooks, (id, old_row, new_row) => {
-      (some(_), some(now)) = (old_row, new_row) else return true
-      adds_only_pending(after, id, now.revision)
+    accepts_nothing = notebooks.all_changes(before.notebooks, (id, old_row, new_row) => {
+      (some(_), some(_)) = (old_row, new_row) else return true
+      before.accepted_origins(id).has_all(after.accepted_origins(id))
     })
 
-    tx.guard_rule("the entries that a correction adds are pending", added_pending)
+    tx.guard_rule("no entry becomes accepted by a correction", accepts_nothing)
 
     // So a notebook is saved whole and removed whole, and its lines only change with its revision.
     with_notebook = entries.all_changes(before.entries, ((id, _), old_entry, new_entry) => {

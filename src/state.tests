@@ -169,6 +169,28 @@ test "the entries that a correction adds are pending" {
   expect not is_allowed_from(before, "ann", state => revise(edit state, [entry_from(2, 1)]))
 }
 
+test "a correction compares an accepted entry as it was saved, and any other as it reads today" {
+  is_accepted = each(true, false)
+  var before = first_state()
+  marked = Line { ..entry(hunt).line, written: "\u{feff}{hunt}", name: "\u{feff}Hunt" }
+  before.entries.put(("n0", 1), Entry { line: marked })
+  if not is_accepted { before.library.remove(hunt_id()) }
+
+  as_saved = Entry { ..entry_from(1, 1), line: marked }
+  expect is_allowed_from(before, "ann", state => revise(edit state, [as_saved])) == is_accepted
+  expect is_allowed_from(before, "ann", state => revise(edit state, [entry_from(1, 1)]))
+    == not is_accepted
+}
+
+test "an entry doesn't become accepted by taking today's reading" {
+  var before = first_state()
+  misread = Line { ..entry("Hunt | 4 | ?").line, written: hunt }
+  before.entries.put(("n0", 1), Entry { line: misread })
+  expect not is_allowed_from(before, "ann", state => revise(edit state, [entry_from(1, 1)]))
+  before.library.remove(hunt_id())
+  expect is_allowed_from(before, "ann", state => revise(edit state, [entry_from(1, 1)]))
+}
+
 test "a text comes and goes with its notebook" {
   expect not is_allowed("ann", state => state.texts.put(each("n0", "n1"), "smudge"))
   expect not is_allowed("ann", state => state.texts.remove("n0"))

@@ -4,7 +4,7 @@ part of corrections
 // The library finds entries that are alike under one fingerprint (`one_finding_per_method`), and
 // then goes by their origin.
 proof fn acceptance_is_kept(was: State, old_key: EntryKey, now: State, key: EntryKey) {
-  claim if is_kept(was, old_key, now, key)
+  claim if is_kept_as_saved(was, old_key, now, key)
       and old_key.0 == key.0
       and identical(was.library, now.library)
       and was.has_true_entries()
@@ -17,8 +17,8 @@ proof fn acceptance_is_kept(was: State, old_key: EntryKey, now: State, key: Entr
 proof fn one_is_accepted(state: State, id: Str, olds: [(EntryKey, Entry)], candidates: [Old]) {
   require candidates.size == olds.size, are_listed(state, id, olds)
   require every at in 0..olds.size {
-    candidates[at].likeness == olds[at].1.line.likeness()
-      and candidates[at].is_accepted == state.is_accepted(olds[at].0)
+    candidates[at].is_accepted == state.is_accepted(olds[at].0)
+      and if candidates[at].is_accepted { candidates[at].likeness == olds[at].1.line.likeness() }
   }
 
   claim if state.has_true_entries() and state.has_distinct_origins() {
