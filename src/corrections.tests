@@ -110,3 +110,18 @@ test "a text that's sent back has today's readings and every rejection, whicheve
     }
   }
 }
+
+fn statuses_in(state: State) -> List<Status> {
+  state.entries.all().to_list().map(((key, entry)) => state.status(key, entry))
+}
+
+test "a rejection stays on its line when an accepted entry beside it now reads another way" {
+  (outdated, alike) = each((Jotting.mixed_crosses, odd_bob), (Jotting.marked, bob))
+  entries: List<(Line, Status)> = [
+    (outdated.as_saved('\n'), :accepted),
+    (lines.read_line(alike), :rejected),
+  ]
+
+  before = saved_before(entries, has_text: true)
+  expect statuses_in(corrected(before, before.text_of("n"))) == [:pending, :rejected]
+}
