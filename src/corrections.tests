@@ -86,15 +86,15 @@ fn corrected(before: State, text: Str) -> State {
   after
 }
 
+type Drawn = List<(Jotting, Status)> where it.size <= 12
+
 test "a text that's sent back has today's readings and every rejection, whichever build saved it" (
-  drawn: List<(Jotting, Bool)>,
+  drawn: Drawn,
   pick: u8,
 ) {
   line_break = line_breaks.char_list()[pick % line_breaks.char_count()]
-  jottings = drawn + [(:plain, false)]
-  entries: List<(Line, Status)> = jottings.map(((jotting, is_rejected)) => {
-    (jotting.as_saved(line_break), if is_rejected { Status.rejected } else { Status.pending })
-  })
+  jottings = drawn + [(:plain, :pending)]
+  entries = jottings.map(((jotting, status)) => (jotting.as_saved(line_break), status))
 
   // The builds that kept a notebook's text never left a line break in an entry.
   has_text = each(true, false) and entries.all(it => not it.0.written.chars.has(line_break))
@@ -102,11 +102,15 @@ test "a text that's sent back has today's readings and every rejection, whicheve
   after = corrected(before, before.text_of("n"))
 
   expect after.entries.size() == jottings.count(it => it.0.written_today() is not none)
-  for i, (jotting, is_rejected) in jottings {
-    entry = after.entries.get(("n", i + 1))
-    expect entry?.line == jotting.written_today().map(written => lines.read_line(written))
-    if entry is not none {
-      expect (entry?.rejection == reason_for(i + 1)) == is_rejected
+  old_statuses = statuses_in(before)
+  for i, (jotting, status) in jottings {
+    key: EntryKey = ("n", i + 1)
+    written = jotting.written_today() else continue
+    entry = after.entries.get(key) else panic("line {i + 1} is missing")
+    expect entry.line == lines.read_line(written)
+    expect entry.rejection == if status is :rejected { some(reason_for(i + 1)) } else { none }
+    if entry.line.likeness() == entries[i].0.likeness() and old_statuses[i] is :accepted {
+      expect after.status(key, entry) is :accepted
     }
   }
 }
