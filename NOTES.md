@@ -1,7 +1,10 @@
 # Notes
 
 ## Open questions
-None.
+- May an accepted entry give way to a rejected one in a text that's sent back? Say that an earlier
+  build saved `Bob | 6 | x16x16x16 - 12`, accepted, and `Bob | 6 | -16-16-16 - 12`, rejected. Compared
+  as it was saved, the first is alike the second's line, and would take it, against rule 19. Here rule
+  19 wins: the rejection stays on its line, and the accepted entry is removed. The library keeps it.
 
 ## Rules that must always hold
 1. A method in the library never repeats a row before its final return to the start.
@@ -70,6 +73,9 @@ None.
   if its text is the same. Accepting, rejecting and withdrawing make none.
 - A name's case and inner spaces count toward being alike. An entry that can be read is never alike
   one that can't.
+- A text counts as sent back if its entries are alike the old ones as they read today, one for one and
+  in order. Comments and blank lines make no difference. Each rejected entry then keeps its own line,
+  and the others pair off as usual.
 - A cycle that's written out twice isn't alike the same cycle written once. A correction removes one
   and adds the other.
 - For a correction, 404, 403 and `stale` come before the text's 400 or 422 and the quota's 409. Only

@@ -4,7 +4,7 @@ part proofs/corrections
 
 import error
 import ./lines { Contents, Line }
-import ./pairing { Old }
+import ./matching { Saved }
 import ./state { are_alike, Entry, EntryKey, is_kept, Notebook, Origin, State }
 
 pub data Tally { kept: Int, added: Int, removed: Int }
@@ -14,6 +14,10 @@ spec fn is_kept_as_saved(was: State, old_key: EntryKey, now: State, key: EntryKe
     and was.entries.row(old_key) is some(before)
     and now.entries.row(key) is some(after)
     and lines.are_alike(before.line, after.line)
+}
+
+spec fn is_outdated(state: State, key: EntryKey) -> Bool {
+  state.entries.row(key) is some(entry) and not lines.is_alike_today(entry.line, entry.line)
 }
 
 // `contents` is what was read from `text`. Fails with 422 if none of its entries can be read, and a
@@ -90,13 +94,16 @@ pub fn apply(edit state: State, id: Str, text: Str, contents: Contents) -> Tally
     }
   }
 
-  // An accepted entry is kept if any new one is alike.
+  // An accepted entry is kept if any new one is alike, unless its line now reads another way and
+  // that one keeps a rejection. `matching.partners` says when that's so.
   claim if succeeds and was.has_true_entries() and was.has_distinct_origins() {
     every old_number: Int {
       every number: Int {
         if was.is_accepted((id, old_number))
             and are_alike(was, (id, old_number), state, (id, number)) {
-          any other: Int { is_kept(was, (id, old_number), state, (id, other)) }
+          (any other: Int { is_kept(was, (id, old_number), state, (id, other)) })
+            or (is_outdated(was, (id, old_number))
+              and state.entries.row((id, number))?.rejection is not none)
         }
       }
     }
@@ -116,13 +123,18 @@ pub fn apply(edit state: State, id: Str, text: Str, contents: Contents) -> Tally
 
   olds = state.entries.all().under(id).to_list()
   candidates = olds.map(((key, entry)) => {
-    Old { likeness: state.likeness(key, entry), is_accepted: state.status(key, entry) is :accepted }
+    line = entry.line
+    Saved {
+      likeness: line.likeness(),
+      today: line.likeness_today(),
+      status: state.status(key, entry),
+    }
   })
 
   likenesses = contents.lines.map(((_, line)) => line.likeness())
-  partners = pairing.pair_off(candidates, likenesses)
+  partners = matching.partners(candidates, likenesses)
   if contents.lines.all(((_, line)) => line.examined() is none)
-      and drops_a_decision(state, olds, partners) {
+      and drops_a_decision(candidates, partners) {
     fail error.new(
       422,
       "No entry can be read, and the captain's decisions would be lost. Check the line breaks.",
@@ -164,7 +176,7 @@ pub fn apply(edit state: State, id: Str, text: Str, contents: Contents) -> Tally
   prove every position in 0..olds.size {
     every at in 0..news.size {
       are_alike(was, olds[position].0, state, (id, news[at].0))
-        == (candidates[position].likeness == likenesses[at])
+        == candidates[position].is_alike(likenesses[at])
     }
   }
 
@@ -175,7 +187,7 @@ pub fn apply(edit state: State, id: Str, text: Str, contents: Contents) -> Tally
   }
 
   prove every position in 0..olds.size {
-    candidates[position].is_accepted == was.is_accepted(olds[position].0)
+    (candidates[position].status is :accepted) == was.is_accepted(olds[position].0)
   }
 
   proof one_is_accepted(was, id, olds, candidates)
@@ -194,9 +206,9 @@ pub fn apply(edit state: State, id: Str, text: Str, contents: Contents) -> Tally
   Tally { kept, added: partners.size - kept, removed: olds.size - kept }
 }
 
-fn drops_a_decision(state: State, olds: [(EntryKey, Entry)], partners: [Int?]) -> Bool {
-  for position, (key, entry) in olds {
-    if state.status(key, entry) is not :pending and not partners.has(some(position)) { return true }
+fn drops_a_decision(olds: [Saved], partners: [Int?]) -> Bool {
+  for position, saved in olds {
+    if saved.status is not :pending and not partners.has(some(position)) { return true }
   }
 
   false

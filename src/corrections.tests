@@ -129,3 +129,26 @@ test "a rejection stays on its line when an accepted entry beside it now reads a
   before = saved_before(entries, has_text: true)
   expect statuses_in(corrected(before, before.text_of("n"))) == [:pending, :rejected]
 }
+
+test "an accepted entry is compared as it was saved, and gives way only to a text that's sent back" {
+  mixed = Jotting.mixed_crosses.as_saved('\n')
+  other = each(Status.pending, Status.rejected)
+  before = saved_before([(mixed, :accepted), (lines.read_line(odd_bob), other)], has_text: true)
+  expect statuses_in(corrected(before, odd_bob)) == [:accepted]
+  expect statuses_in(corrected(before, "{odd_bob}\n{odd_bob}")) == [:accepted, other]
+
+  // Comments and blank lines make no difference to whether it's sent back.
+  expect statuses_in(corrected(before, "# Tuesday\n{before.text_of("n")}\n"))
+    == [:pending, if other is :rejected { :rejected } else { :accepted }]
+}
+
+test "a text that's sent back is refused if nothing in it is readable now, and an entry was accepted" {
+  before = saved_before([(Jotting.mixed_crosses.as_saved('\n'), :accepted)], has_text: true)
+  expect corrected(before, before.text_of("n")) fails error.Error { code: "nothing_readable", .. }
+}
+
+test "a line that an earlier build misread is mended, and keeps its rejection" {
+  misread = each(Jotting.minus_signs, Jotting.spaced_mark, Jotting.marked, Jotting.broken_notation)
+  before = saved_before([(misread.as_saved('\r'), :rejected)], has_text: false)
+  expect statuses_in(corrected(before, "smudge\n{bob}")) == [:pending, :rejected]
+}

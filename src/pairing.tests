@@ -3,12 +3,14 @@ import ./lines
 // Each letter is an entry, and a capital is one that's accepted.
 fn paired(olds: Str, news: Str) -> List<Int?> {
   pair_off(
-    olds.char_list().map(it => Old { likeness: likeness_of(it), is_accepted: it is 'A'..='Z' }),
-    news.char_list().map(it => likeness_of(it)),
+    olds.char_list().map(it => Old { kind: kind_of(it), is_accepted: it is 'A'..='Z' }),
+    news.char_list().map(it => kind_of(it)),
   )
 }
 
-fn likeness_of(letter: Char) -> Likeness { lines.read_line("{letter.lower_ascii()}").likeness() }
+fn kind_of(letter: Char) -> Kind {
+  Kind { likeness: lines.read_line("{letter.lower_ascii()}").likeness() }
+}
 
 test "entries that are alike pair off in line order, wherever they've moved" {
   expect paired("abc", "cda") == [2, none, 0]

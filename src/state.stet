@@ -2,7 +2,7 @@
 import unicode
 import server/saved_state { Tx }
 import server/store
-import ./lines { Likeness, Line }
+import ./lines { Line }
 import ./verdicts { Examined }
 import ./course
 import ./cycles
@@ -138,11 +138,6 @@ pub fn State.status(self, key: EntryKey, entry: Entry) -> Status {
   }
 
   if entry.rejection is none { :pending } else { :rejected }
-}
-
-// What a correction compares an entry by. One that's accepted has to stay the library's method.
-pub fn State.likeness(self, key: EntryKey, entry: Entry) -> Likeness? {
-  if @status(key, entry) is :accepted { entry.line.likeness() } else { entry.line.likeness_today() }
 }
 
 fn State.is_within_quota(self, owner: Str) -> Bool {
@@ -281,7 +276,11 @@ fn keeps_decisions(before: State, after: State, id: Str, revision: Int) -> Bool 
 fn carries_on(before: State, old_key: EntryKey, was: Entry, origin: Origin, now: Entry) -> Bool {
   was.origin(old_key) == origin
     and was.rejection == now.rejection
-    and before.likeness(old_key, was) == now.line.likeness()
+    and if before.status(old_key, was) is :accepted {
+      was.line.likeness() == now.line.likeness()
+    } else {
+      was.line.likeness_today() == now.line.likeness()
+    }
 }
 
 fn State.accepted_origins(self, id: Str) -> Set<Origin> {

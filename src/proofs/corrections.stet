@@ -13,17 +13,17 @@ proof fn acceptance_is_kept(was: State, old_key: EntryKey, now: State, key: Entr
   }
 }
 
-// `olds` has one notebook's entries, and `candidates` is what pairing is told of them.
-proof fn one_is_accepted(state: State, id: Str, olds: [(EntryKey, Entry)], candidates: [Old]) {
+// `olds` has one notebook's entries, and `candidates` is what matching is told of them.
+proof fn one_is_accepted(state: State, id: Str, olds: [(EntryKey, Entry)], candidates: [Saved]) {
   require candidates.size == olds.size, are_listed(state, id, olds)
   require every at in 0..olds.size {
-    candidates[at].is_accepted == state.is_accepted(olds[at].0)
-      and if candidates[at].is_accepted { candidates[at].likeness == olds[at].1.line.likeness() }
+    candidates[at].likeness == olds[at].1.line.likeness()
+      and (candidates[at].status is :accepted) == state.is_accepted(olds[at].0)
   }
 
   claim if state.has_true_entries() and state.has_distinct_origins() {
     every at in 0..olds.size {
-      if candidates[at].is_accepted { pairing.is_sole_accepted(candidates, at) }
+      if candidates[at].status is :accepted { matching.is_sole_accepted(candidates, at) }
     }
   }
 }
