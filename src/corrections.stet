@@ -131,6 +131,17 @@ pub fn apply(edit state: State, id: Str, text: Str, contents: Contents) -> Tally
     }
   })
 
+  prove every at in 0..olds.size { olds[at].0.0 == id and was.holds(olds[at].0, olds[at].1) }
+  prove every old_number: Int {
+    if was.entries.row((id, old_number)) is not none {
+      any position in 0..olds.size { olds[position].0 == (id, old_number) }
+    }
+  }
+
+  prove every position in 0..olds.size {
+    (candidates[position].status is not :pending) == was.is_decided((id, olds[position].0.1))
+  }
+
   likenesses = contents.lines.map(((_, line)) => line.likeness())
   partners = matching.partners(candidates, likenesses)
   if contents.lines.all(((_, line)) => line.examined() is none)
@@ -151,7 +162,6 @@ pub fn apply(edit state: State, id: Str, text: Str, contents: Contents) -> Tally
   state.notebooks.put(id, Notebook { ..notebook, revision })
   state.texts.put(id, text)
 
-  prove every at in 0..olds.size { olds[at].0.0 == id and was.holds(olds[at].0, olds[at].1) }
   prove every at in 0..news.size { state.holds((id, news[at].0), news[at].1) }
   prove every at in 0..news.size {
     if partners[at] is some(position) {
@@ -164,12 +174,6 @@ pub fn apply(edit state: State, id: Str, text: Str, contents: Contents) -> Tally
   prove every number: Int {
     if state.entries.row((id, number)) is not none {
       any at in 0..news.size { news[at].0 == number }
-    }
-  }
-
-  prove every old_number: Int {
-    if was.entries.row((id, old_number)) is not none {
-      any position in 0..olds.size { olds[position].0 == (id, old_number) }
     }
   }
 
@@ -190,6 +194,18 @@ pub fn apply(edit state: State, id: Str, text: Str, contents: Contents) -> Tally
     (candidates[position].status is :accepted) == was.is_accepted(olds[position].0)
   }
 
+  prove every position in 0..olds.size {
+    if candidates[position].today != some(candidates[position].likeness) {
+      is_outdated(was, olds[position].0)
+    }
+  }
+
+  prove every at in 0..news.size {
+    if partners[at] is some(position) and candidates[position].status is :rejected {
+      state.entries.row((id, news[at].0))?.rejection is not none
+    }
+  }
+
   proof one_is_accepted(was, id, olds, candidates)
   proof origins_differ(was, id, olds, partners, news, revision)
   prove every old_number: Int {
@@ -207,6 +223,10 @@ pub fn apply(edit state: State, id: Str, text: Str, contents: Contents) -> Tally
 }
 
 fn drops_a_decision(olds: [Saved], partners: [Int?]) -> Bool {
+  claim result == any position in 0..olds.size {
+    olds[position].status is not :pending and not partners.has(some(position))
+  }
+
   for position, saved in olds {
     if saved.status is not :pending and not partners.has(some(position)) { return true }
   }

@@ -17,13 +17,10 @@ spec fn is_sent_back(olds: [Saved], news: [Likeness]) -> Bool {
 
 // The library has each cycle once, so this is true of any entry that's accepted.
 pub spec fn is_sole_accepted(olds: [Saved], position: Int) -> Bool {
-  0 <= position < olds.size
-    and every other in 0..olds.size {
-      if olds[other].is_alike(olds[position].likeness) {
-        (olds[other].status is :accepted) == (other == position)
-      }
-    }
-    and olds[position].status is :accepted
+  0 <= position < olds.size and every other in 0..olds.size {
+    (olds[other].status is :accepted and olds[other].likeness == olds[position].likeness)
+      == (other == position)
+  }
 }
 
 // Returns, for each new entry, the position of the old one that it keeps. Both are in line order.
@@ -68,14 +65,7 @@ pub fn partners(olds: [Saved], news: [Likeness]) -> List<Int?> {
     }
   }
 
-  // In a text that's sent back, a rejected entry is held to its own line. Otherwise an accepted one
-  // whose line now reads another way could take that line, or leave its own for it to move to.
-  held = match own_positions(olds, news) {
-    some(positions) =>
-      positions.map(it => if olds[it].status is :rejected { some(it) } else { none })
-    none => List<Int?>.filled(news.size, none)
-  }
-
+  held = held_rejections(olds, news)
   candidates = List.filled_by(olds.size, position => {
     Saved { likeness, today, status } = olds[position]
     kind = Kind {
@@ -87,7 +77,71 @@ pub fn partners(olds: [Saved], news: [Likeness]) -> List<Int?> {
   })
 
   kinds = List.filled_by(news.size, at => Kind { likeness: news[at], held: held[at] })
-  pairing.pair_off(candidates, kinds)
+  paired = pairing.pair_off(candidates, kinds)
+
+  prove every at in 0..news.size {
+    if held[at] is some(position) { candidates[position].kind == kinds[at] }
+  }
+
+  prove every at in 0..news.size {
+    if held[at] is not none { paired[at] == held[at] }
+  }
+
+  prove every position in 0..olds.size {
+    every at in 0..news.size {
+      if olds[position].is_alike(news[at]) and held[at] is none and not held.has(some(position)) {
+        candidates[position].kind == kinds[at]
+      }
+    }
+  }
+
+  prove every position in 0..olds.size {
+    if is_sole_accepted(olds, position) {
+      pairing.is_sole_accepted(candidates, position) and not held.has(some(position))
+    }
+  }
+
+  prove every position in 0..olds.size {
+    every at in 0..news.size {
+      if is_sole_accepted(olds, position)
+          and olds[position].is_alike(news[at])
+          and held[at] is none {
+        paired.has(some(position))
+      }
+    }
+  }
+
+  paired
+}
+
+// Returns, for each new entry, the position of any old one that's held to it. In a text that's sent
+// back, a rejected entry is held to its own line. Otherwise an accepted one that now reads another
+// way could take that line, or leave its own for the rejection to move to.
+fn held_rejections(olds: [Saved], news: [Likeness]) -> List<Int?> {
+  claim result.size == news.size and every at in 0..news.size {
+    if result[at] is some(position) {
+      is_sent_back(olds, news)
+        and 0 <= position < olds.size
+        and olds[position].status is :rejected
+        and olds[position].today == some(news[at])
+        and every before in 0..at { result[before] != some(position) }
+    }
+  }
+
+  // Every entry's own line is held if it's rejected, and otherwise free.
+  claim if is_sent_back(olds, news) {
+    every position in 0..olds.size {
+      if olds[position].today is some(today) {
+        any at in 0..news.size {
+          news[at] == today
+            and result[at] == if olds[position].status is :rejected { some(position) } else { none }
+        }
+      }
+    }
+  }
+
+  positions = own_positions(olds, news) else return List<Int?>.filled(news.size, none)
+  positions.map(position => if olds[position].status is :rejected { some(position) } else { none })
 }
 
 // If the text was sent back, returns the position that each new entry had among the old ones.
