@@ -122,6 +122,15 @@ fn main() {
   correct(api, id, 4, others.join("\n"), Tally { kept: 0, added: 1_000, removed: 1_000 })
   correct(api, id, 5, others.reversed().join("\n"), Tally { kept: 1_000, added: 0, removed: 0 })
 
+  // A correction reads the old entries again inside its change, and these are the slowest to read.
+  still = "Still | 33 | {"1234567890ETABCDFGHJKLMNPQRSUVWYZ.".repeat(58)}\n".repeat(65)
+  correct(api, id, 6, still, Tally { kept: 0, added: 65, removed: 1_000 })
+  correct(api, id, 7, still, Tally { kept: 65, added: 0, removed: 0 })
+
+  // The most byte order marks.
+  marked = "\u{feff}".repeat(43_690) + "a"
+  correct(api, id, 8, marked, Tally { kept: 0, added: 1, removed: 65 })
+
   // A long method that's sound is accepted, and is really on the disk.
   long = upload(api, "Long | 30 | 3THV.1478AJ", Counts { entries: 1, faulty: 0, duplicates: 0 })
   method = api.post_json<Accepted>("/notebooks/{long}/entries/1/accept", `{}`).id
