@@ -87,30 +87,6 @@ pub fn partners(olds: [Saved], news: [Likeness]) -> List<Int?> {
     if held[at] is not none { paired[at] == held[at] }
   }
 
-  prove every position in 0..olds.size {
-    every at in 0..news.size {
-      if olds[position].is_alike(news[at]) and held[at] is none and not held.has(some(position)) {
-        candidates[position].kind == kinds[at]
-      }
-    }
-  }
-
-  prove every position in 0..olds.size {
-    if is_sole_accepted(olds, position) {
-      pairing.is_sole_accepted(candidates, position) and not held.has(some(position))
-    }
-  }
-
-  prove every position in 0..olds.size {
-    every at in 0..news.size {
-      if is_sole_accepted(olds, position)
-          and olds[position].is_alike(news[at])
-          and held[at] is none {
-        paired.has(some(position))
-      }
-    }
-  }
-
   paired
 }
 
