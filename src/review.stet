@@ -11,9 +11,14 @@ import ./views { EntryView, Page, Paging }
 
 pub fn add_routes(edit router: http.Router<Text>) {
   router.read("GET /review", list_pending)
-  router.write("POST /notebooks/:id/accept", accept_notebook)
   router.write("POST /notebooks/:id/entries/:line/accept", accept)
   router.write("POST /notebooks/:id/entries/:line/reject", reject)
+
+  // `State.rules` rings each accepted method again, which may be 2,000,000 changes in all. On a
+  // slow machine that takes longer than the second or so that a change gets by default.
+  router.with(http.Options { cpu: 10s }, group => {
+    group.write("POST /notebooks/:id/accept", accept_notebook)
+  })
 }
 
 type Kind = faulty | duplicate | clean
