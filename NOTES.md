@@ -88,6 +88,8 @@
   lines, and nothing after the last entry. A line break inside an entry is shown there as a space.
 - A notebook is begun again even if the page ended on its last entry, but not once a page has gone on
   to another. If its new revision has nothing for the list, the pages go on with the next notebook.
+- Only a correction begins a notebook again. An entry that joins a list behind the page, as when its
+  method is withdrawn, isn't shown until the list is read from the start.
 - A `from` that isn't one of the list's own gets the first page.
 - The captain may accept an entry that they rejected, but only singly. A withdrawn method's entry is
   pending again.

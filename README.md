@@ -72,8 +72,9 @@ up to date, and loses no rejection of what's still an entry.
 
 In a correction, an old entry that isn't accepted is compared as its line in `/text` reads today, and
 takes today's reading if it's kept. An accepted one is compared as it was saved. So if its line now
-reads another way, it's removed, and the library keeps its method until the captain withdraws it. If
-that would leave nothing readable, the correction gets `nothing_readable`, so mend the line too.
+reads another way, it's removed unless another line is alike, and the library keeps its method until
+the captain withdraws it. In a text that's sent back, it never takes a rejected entry's line. If it
+would be removed and nothing is readable, the answer is `nothing_readable`, so mend its line too.
 
 A notebook that was saved before there were corrections is at revision 1, and its text has lost its
 comments. Take a backup before upgrading, since an earlier build may not open what this one saves.
@@ -182,9 +183,9 @@ The proofs have three limits:
 **Notation.** If a notation is read, its steps come in the order written, mirrored as marked. In
 each, the written positions stay put, and no others do but perhaps the first and the last. In an
 `x`, none does. A step whose positions are in rising order and can be rung is never refused. A
-notation with both a dash and an `x` always is. src/grammar.stet says this in full. Cutting a notebook into lines, and a line at its bars and commas,
-is only tested. So are reading the number of bells, which mistake is named, and that a whole valid
-notation is accepted.
+notation with both a dash and an `x` always is. src/grammar.stet says this in full. Cutting a notebook
+into lines, and a line at its bars and commas, is only tested. So are ignoring byte order marks,
+reading the number of bells, which mistake is named, and that a whole valid notation is accepted.
 
 **Rows.**
 - A method's rows begin in the starting order. At each step its pairs swap and the other bells stay.
@@ -213,7 +214,8 @@ Putting those numbers into a reply is only tested.
 - The review's filter passes an entry exactly if it's pending and of the kind asked for.
 
 Those are about one entry at a time. That a list's pages hold every entry that they should, in
-order, is only tested, and so are a notebook's counts of faults and duplicates.
+order, and whatever is corrected between them, is only tested. So are a notebook's counts of faults and
+duplicates.
 
 **Accepting.** An entry is accepted singly exactly if it's sound and the library lacks its fingerprint.
 That adds the entry's own method and name, and replaces nothing. That rejecting an entry saves the
@@ -238,16 +240,26 @@ So are turning the answer into JSON, and that the first of several with one cycl
 - The notebook then has just the new entries and the new text. Its title, owner and time of upload,
   every other notebook and the library stay as they were.
 - Each new entry is either added, with no rejection, or takes the place of an old one that's alike, with
-  the same status and reason for rejection. No old entry is kept twice.
+  the same reason for rejection. It has the same status too, unless it takes a new reading, which is
+  checked and not proved. No old entry is kept twice.
 - One correction never removes an entry and adds one that's alike. Two corrections can, and the entry
   then loses its rejection.
-- An accepted entry is kept if any new one is alike.
-- Entries that are alike pair off in line order, except that an accepted one goes ahead of its turn
-  if it would be dropped. That's proved of the pairing alone. That a correction gives it the entries in
-  line order, and follows its answer, is only tested.
+- An accepted entry is kept if any new one is alike, unless its own line reads another way today and
+  the new one keeps a rejection.
+- A text in which nothing can be read never removes an accepted or rejected entry. `nothing_readable`
+  changes nothing, and is only given for such a text, in a notebook that has such an entry. That it
+  isn't given where they'd all be kept is only tested.
 
-Also only tested: that the new text is the one that was sent, that the new entries are read from it,
-and that `GET /notebooks/:id/text` returns it; the counts in `correction`; and the order of refusals.
+Two more are proved of the pairing alone. That a correction gives it the entries in line order, and
+follows its answer, is only tested.
+- If the new entries are just the old ones as they read today, every rejected one that's still an entry
+  is kept. That `/text`, sent back, gives just those entries is only tested.
+- Other entries that are alike pair off in line order, except that an accepted one goes ahead of its
+  turn if it would be dropped.
+
+Also only tested: how a saved line reads today; that the new text is the one that was sent, that the
+new entries are read from it, and that `GET /notebooks/:id/text` returns it; the counts in `correction`;
+and the order of refusals.
 
 **For every route and job that saves:**
 - Every saved verdict and fingerprint is true of its method. The library holds only sound methods,
@@ -275,8 +287,8 @@ The rest is only tested: which starts make an account, that old tokens lose the 
 that a handover is saved whole or not at all and outlasts a crash, and that it changes no notebook,
 entry, decision or library method.
 
-**Checked on every change to the data, and not proved:** a member's quota, and that the entries a
-correction adds are pending. The rules above on who may change what are checked then too. A method
+**Checked on every change to the data, and not proved:** a member's quota, and that no entry becomes
+accepted by a correction. The rules above on who may change what are checked then too. A method
 that enters the library is also rung again, and has to be sound and under its own fingerprint,
 whichever version saved it.
 
