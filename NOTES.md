@@ -1,11 +1,5 @@
 # Notes
 
-## Open questions
-- May an accepted entry give way to a rejected one in a text that's sent back? Say that an earlier
-  build saved `Bob | 6 | x16x16x16 - 12`, accepted, and `Bob | 6 | -16-16-16 - 12`, rejected. Compared
-  as it was saved, the first is alike the second's line, and would take it, against rule 19. Here rule
-  19 wins: the rejection stays on its line, and the accepted entry is removed. The library keeps it.
-
 ## Rules that must always hold
 1. A method in the library never repeats a row before its final return to the start.
 2. No bell moves more than one position in a step, and no bell is lost or rung twice in a row.
@@ -16,8 +10,8 @@
 5. Only the captain decides what's in the library, and it never holds a method twice.
 6. An upload or a correction is saved whole or not at all, and only a notebook's owner or the captain
    can correct or remove it.
-7. After a handover, the new captain is the only captain, whatever tokens anyone holds, and also
-   after a crash or a restart.
+7. A handover is saved whole or not at all. After it, the new captain is the only captain, whatever
+   tokens anyone holds, and also after a crash or a restart.
 8. A tower that has a captain is never left without one.
 9. A handover changes no notebook, entry, decision or library method.
 10. No request sets a role.
@@ -38,26 +32,9 @@
 19. Sending a text back unchanged loses no rejection of what's still an entry, whichever build saved it.
 
 ## Other rules
-- A start that makes a new captain's account is a handover. Every earlier captain becomes an ordinary
-  member before any request is answered, whole or not at all, and keeps their account, password,
-  tokens and notebooks.
-- A start that makes no account changes nobody's role. So saved data that has several captains keeps
-  them all until the next handover.
-- A name can't make a captain if a member has it, or if an earlier start gave it to a captain or
-  found it taken. Case doesn't count. Any other name can, even that of a member who has left.
-- A captain's `DELETE /me` gets 409 `is_captain` and deletes nothing, whatever password is sent, and
-  even if there's another captain. A former captain can leave like any member.
-- A member is whoever joins with the code, and every member sees every notebook. Members can't be
-  removed by others, and passwords can't be changed.
-- The captain may not accept a duplicate of a library method. The library holds each cycle once.
-- The starting order in the middle of a repetition is a repeated row, and not the end.
-- A cycle that's written out several times is a duplicate of the same cycle written once.
-- A method rung backward or mirrored front to back isn't a duplicate unless that's also a rotation.
-  Nor are the same steps on another number of bells.
-- Faulty and rejected entries are flagged as duplicates too, and so is the earlier of two. A line
-  that can't be read has no steps to compare.
-- `same_as_entries` names at most the ten earliest.
-- Names play no part in finding duplicates, and two methods in the library may share one.
+These are the ones that neither SPEC.md nor README.md gives.
+
+### Reading a notebook
 - A line ends at LF, CR LF or CR, or at any other of Unicode's line breaks: a vertical tab, a form
   feed, U+0085, U+2028 or U+2029. Each counts toward the lines' numbers.
 - An entry's `written` has no byte order marks, and they don't count toward its 2,000 bytes. They stay
@@ -66,43 +43,52 @@
 - A notation with both a dash and an `x` is told so, whatever other mistakes it has.
 - A step's positions have to be in rising order, and an inner position can't be left out. `x` on an
   odd number of bells is a fault.
-- Rows are numbered from 0, which is the starting order.
-- A method that doesn't come round within 100,000 changes is `too_long`, and can't be accepted. Its
-  rows are shown that far, with `is_complete` false. That's its fault even if it also repeats a row.
+
+### Rows and duplicates
+- Rows are numbered from 0, which is the starting order. In the middle of a repetition, that order is
+  a repeated row, and not the end.
+- A method that doesn't come round within 100,000 changes is `too_long`, even if it also repeats a
+  row. Its rows are shown that far, with `is_complete` false.
+- Only the bells and the cycle of steps make a duplicate, however many times the cycle is written out.
+  A method rung backward or mirrored front to back isn't one unless that's also a rotation. Names play
+  no part, so two methods in the library may share one.
+- Every entry that can be read is flagged if it has a duplicate, even if it's faulty, rejected or the
+  earlier of the two. `same_as_entries` names at most the ten earliest.
+
+### Corrections
 - An entry changes only by a correction of its notebook. Every correction makes a new revision, even
   if its text is the same. Accepting, rejecting and withdrawing make none.
-- A name's case and inner spaces count toward being alike. An entry that can be read is never alike
-  one that can't.
+- Being alike is stricter than being a duplicate. A name's case and inner spaces count, and a cycle
+  that's written out twice isn't alike the same cycle written once. An entry that can be read is never
+  alike one that can't.
 - A text counts as sent back if its entries are alike the old ones as they read today, one for one and
-  in order. Comments and blank lines make no difference. Each rejected entry then keeps its own line,
-  and the others pair off as usual.
-- A cycle that's written out twice isn't alike the same cycle written once. A correction removes one
-  and adds the other.
-- For a correction, 404, 403 and `stale` come before the text's 400 or 422 and the quota's 409. Only
-  413, and the 400 for a revision that isn't an integer, come earlier. So does a rejection's 400 for
-  a bad reason.
-- `nothing_readable` is the last of a text's 422s, and comes before the quota's 409. An entry that
-  repeats a row or is too long counts as readable.
+  in order. Comments and blank lines make no difference. Each rejection then stays on its own line,
+  even if an accepted entry is removed for want of that line. The others pair off as usual.
 - A notebook that was saved before there were corrections has no text of its own until it's corrected.
   It's shown with each entry's `written` at its line's number, the other lines blank, LF between the
   lines, and nothing after the last entry. A line break inside an entry is shown there as a space.
-- A notebook is begun again even if the page ended on its last entry, but not once a page has gone on
-  to another. If its new revision has nothing for the list, the pages go on with the next notebook.
-- Only a correction begins a notebook again. An entry that joins a list behind the page, as when its
-  method is withdrawn, isn't shown until the list is read from the start.
+- A correction is refused in this order: 413, or 400 for a revision that isn't an integer; 404; 403;
+  `stale`; the text's 400 or 422, of which `nothing_readable` is the last; and the quota's 409. A
+  rejection's 400 for a bad reason also comes before its 404 and `stale`.
+
+### Pages
+- Only a correction begins a notebook again, and it does so even if the page ended on the notebook's
+  last entry, but not once a page has gone on to another. If the new revision has nothing for the list,
+  the pages go on with the next notebook. An entry that joins a list behind the page in any other way,
+  as when its method is withdrawn, isn't shown until the list is read from the start.
 - A `from` that isn't one of the list's own gets the first page.
-- The captain may accept an entry that they rejected, but only singly. A withdrawn method's entry is
-  pending again.
-- Accepting a whole notebook needs its revision, as the other decisions do.
-- A rejection is of one entry, since the captain often rejects a misnamed copy to let the right one in.
-  So it doesn't hold back a pending entry with the same cycle, even in its own notebook.
-- A whole notebook is accepted in line order. So of its pending, sound entries that share a cycle,
-  the first is accepted, and the others are skipped as `duplicate`.
+
+### Limits
 - An upload or a correction gets 413 if it's over 128 KiB, and 422 if it has no entries, over 1,000
-  entries, an entry of over 2,000 bytes or over 2,000,000 changes in all. Nothing of it is then saved.
+  entries, an entry of over 2,000 bytes or over 2,000,000 changes in all.
 - A title has at most 200 characters, and a rejection's reason 1,000.
 - A member may keep 100 notebooks and 10,000 entries. An upload or a correction past that gets 409.
   A correction counts against the notebook's owner, whoever sends it, with the new entries in place of
   the old. The quota doesn't count bytes.
 - One address may try to join 60 times an hour.
-- Ten minutes after logging in, deleting the account takes its `password`.
+
+### Accounts
+- A name can't make a captain if a member has it, or if an earlier start gave it to a captain or
+  found it taken. Case doesn't count. Any other name can, even that of a member who has left.
+- Ten minutes after logging in, deleting the account takes its `password`. A captain is refused
+  whatever password is sent, and even if there's another captain.

@@ -113,8 +113,8 @@ Stop the server, and start it with the new captain's name and password:
     JOIN_CODE=look-to CAPTAIN_NAME=uma CAPTAIN_PASSWORD='another long password' tmp/main
 
 That makes their account, and every earlier captain becomes an ordinary member before any request is
-answered. A former captain keeps their account, password and notebooks, and what they accepted or
-rejected stays as it is. A captain can't delete their account until they've handed over.
+answered. A former captain keeps their account, password, tokens and notebooks, and what they accepted
+or rejected stays as it is. A captain can't delete their account until they've handed over.
 
 **The new captain needs a name that nobody has had,** even if they're already a member. With a
 member's name, a former captain's or a password that's refused, the server logs a warning, and starts
@@ -164,7 +164,7 @@ An entry's `fault` is `bad_line`, `bad_notation`, `repeats_row` or `too_long`, w
 | `POST /notebooks/:id/entries/:line/accept?revision=…` | The captain | Adds it to the library, or answers 409 `faulty`, `duplicate` or `already_accepted` |
 | `POST /notebooks/:id/entries/:line/reject?revision=…` | The captain | Rejects it, for `{"reason": "…"}` |
 | `GET /library`, `/library/:id`, `…/rows` | Members | Accepted methods by name, one of them, and its rows |
-| `DELETE /library/:id` | The captain | Withdraws a method |
+| `DELETE /library/:id` | The captain | Withdraws a method, whose entry is then pending again |
 | `GET /healthz` | Anyone | Says that the server is up |
 
 A list is `{"items": […], "next": …}`. Pass `next` as `from` for the following page, and `limit` (up
