@@ -10,6 +10,17 @@ import server/scenarios {
 import server/two_worlds
 import ./lines
 import ./older_data { read_then }
+import ./scenes/replies {
+  all_items, entry_statuses, expect_corrected, expect_nothing_readable, expect_outcome,
+  expect_stale, library_names, names_in, paths_in, tower_rows,
+}
+import ./scenes/requests {
+  accept, accept_all, correct, join, log_in, log_in_captain, reject, sign_up, start_with_captain,
+  upload,
+}
+import ./scenes/samples {
+  plain_bob, tuesday, tuesday_mended, tuesday_reworked, upload_and_review_tuesday,
+}
 
 with scenarios
 
@@ -20,55 +31,6 @@ const tower_settings: List<Text> = [
 ]
 
 fn with_server(scenario: fn()) { scenarios.run(main, settings: tower_settings, scenario) }
-
-fn sign_up(name: Str) -> TestClient { as_user(name).with_login(join(name, "look-to")) }
-
-fn join(name: Str, code: Str) -> Reply {
-  anonymous().post("/join", "name={name}&password={name}+password&code={code}", :form)
-}
-
-fn log_in(name: Str) -> TestClient {
-  as_user(name)
-    .with_login(anonymous().post("/login", "name={name}&password={name}+password", :form))
-}
-
-fn log_in_captain() -> TestClient { log_in("tess") }
-
-fn query_for(revision: Int?) -> Text { revision.map(it => "?revision={it}") else "" }
-
-fn accept(client: TestClient, notebook: Str, line: Int, revision: Int? = none) -> Reply {
-  client.post("/notebooks/{notebook}/entries/{line}/accept{query_for(revision)}", "")
-}
-
-fn accept_all(client: TestClient, notebook: Str, revision: Int? = none) -> Reply {
-  client.post("/notebooks/{notebook}/accept{query_for(revision)}", "")
-}
-
-fn reject(
-  client: TestClient,
-  notebook: Str,
-  line: Int,
-  revision: Int? = none,
-  reason: Str = "See me.",
-) -> Reply {
-  path = "/notebooks/{notebook}/entries/{line}/reject{query_for(revision)}"
-  client.post(path, json.object().put("reason", reason).finish())
-}
-
-fn expect_stale(reply: Reply, current: Int) {
-  expect reply.status() == 409 and reply.text_at("error") == "stale"
-  expect reply.text_at("message") == "The notebook is at revision {current}."
-}
-
-fn upload(member: TestClient, text: Str) -> Reply {
-  member.post("/notebooks?title=Practice", text, :text)
-}
-
-fn correct(member: TestClient, notebook: Str, revision: Int?, text: Str) -> Reply {
-  member.put("/notebooks/{notebook}{query_for(revision)}", text, :text)
-}
-
-const plain_bob = "Plain Bob | 6 | x16x16x16,12"
 
 test "an upload's entries are listed with their faults, and survive a crash" {
   with_server(() => {
@@ -167,18 +129,6 @@ test "entries come in pages, in the order of their lines" {
     expect first.int_at("items.8.line") == 9 and second.int_at("items.0.line") == 10
     expect second.int_at("items.size") == 2 and second.json_at("next") == "null"
   })
-}
-
-// Follows `next` to the end of a list, and returns each item's JSON.
-fn all_items(client: TestClient, list: Str, limit: Int, from: Str = "") -> List<Text> {
-  var items = List<Text>(), cursor = Text(from)
-  loop {
-    page = client.get("{list}limit={limit}&from={cursor}")
-    expect page.int_at("items.size") <= limit
-    for i in 0..page.int_at("items.size") { items.push(page.json_at("items.{i}")) }
-    if page.json_at("next") == "null" { return items }
-    cursor = page.text_at("next")
-  }
 }
 
 test "every list's pages add up to the whole list, even where names are alike" {
@@ -540,10 +490,6 @@ test "when two duplicates are accepted at the same time, only one gets in" {
   })
 }
 
-fn names_in(page: Reply) -> Text {
-  List.filled_by(page.int_at("items.size"), i => page.text_at("items.{i}.name")).join("")
-}
-
 test "the captain reviews what's undecided, oldest first, and can pick out one kind" {
   with_server(() => {
     (ann, captain) = (sign_up("ann"), log_in_captain())
@@ -652,50 +598,12 @@ test "an entry that's accepted as its notebook is deleted is in the library if t
   })
 }
 
-fn expect_corrected(reply: Reply, revision: Int, kept: Int, added: Int, removed: Int) {
-  expect reply.status() == 200 and reply.int_at("revision") == revision
-  expect reply.json_at("correction")
-    == json.object().put("kept", kept).put("added", added).put("removed", removed).finish()
-}
-
-fn statuses_in(client: TestClient, notebook: Str) -> List<Text> {
-  listed = client.get("/notebooks/{notebook}/entries")
-  List.filled_by(listed.int_at("items.size"), i => listed.text_at("items.{i}.status"))
-}
-
-const tuesday = """
-  # Tuesday
-  Plain Bob | 6 | x16x16x16,12
-  Slip | 6 | x16.16
-  Cambridge | 6 | x36x14x12x36x14x55,12
-  """
-
-const tuesday_mended = """
-  Cambridge | 6 | x36x14x12x36x14x56,12
-  Slip | Minor | -1.1
-  Plain Bob | Minor | -1-1-1,2
-  """
-
-const tuesday_reworked = """
-  Cambridge | 6 | x36x14x12x36x14x56,12
-  Slip | 6 | x16
-  Plain Bob | 6 | 12x16x16x16x16x16x
-  """
-
-// Returns the id of ann's notebook, in which line 2 is accepted and line 3 is rejected.
-fn upload_and_review_tuesday(ann: TestClient, tess: TestClient) -> Text {
-  id = upload(ann, tuesday).text_at("id")
-  expect accept(tess, id, 2).status() == 201
-  expect reject(tess, id, 3, reason: "Check this").status() == 200
-  id
-}
-
 fn correct_tuesday_twice(id: Str, ann: TestClient, bo: TestClient, tess: TestClient) {
   path = "/notebooks/{id}"
   (uploaded, first_library) = (bo.get(path), bo.get("/library").body)
 
   expect_corrected(correct(ann, id, 1, tuesday_mended), 2, kept: 2, added: 1, removed: 1)
-  expect statuses_in(bo, id) == ["pending", "rejected", "accepted"]
+  expect entry_statuses(bo, id) == ["pending", "rejected", "accepted"]
   mended = bo.get("{path}/entries")
   expect mended.json_at("items.0.fault") == "null" and mended.int_at("items.0.revision") == 2
   expect mended.int_at("items.0.method.changes") == 120
@@ -727,7 +635,7 @@ fn correct_tuesday_twice(id: Str, ann: TestClient, bo: TestClient, tess: TestCli
   }
 
   for _ in 0..2 {
-    expect statuses_in(bo, id) == ["accepted", "pending", "pending"]
+    expect entry_statuses(bo, id) == ["accepted", "pending", "pending"]
     listed = bo.get("{path}/entries")
     expect listed.json_at("items.1.fault") == "null"
     expect listed.json_at("items.1.rejection") == "null"
@@ -817,7 +725,7 @@ fn with_older_notebook(program: Str, scene: fn(TestClient, TestClient, Str)) {
 test "a notebook from before there were corrections keeps its decisions, and can be corrected" {
   with_older_notebook("tuesday", (ann, tess, id) => {
     bo = sign_up("bo")
-    expect statuses_in(bo, id) == ["accepted", "rejected", "pending"]
+    expect entry_statuses(bo, id) == ["accepted", "rejected", "pending"]
     shown = bo.get("/notebooks/{id}/text")
     expect shown.int_at("revision") == 1
     expect shown.text_at("text") == tuesday.trim_prefix("# Tuesday")
@@ -852,14 +760,14 @@ test "an older notebook with a line break in an entry is sent back, and keeps it
 test "an older notebook with byte order marks and a dash is sent back, and keeps its rejection" {
   with_older_notebook("marked", (ann, tess, id) => {
     path = "/notebooks/{id}"
-    expect statuses_in(ann, id) == ["rejected", "accepted", "pending", "pending"]
+    expect entry_statuses(ann, id) == ["rejected", "accepted", "pending", "pending"]
     expect names_in(ann.get("{path}/entries"))
       == "\u{feff}StedmanPlain Bob\u{feff}# GrandsireOriginal"
     expect ann.get("{path}/entries/3").int_at("method.changes") == 32
     library = ann.get("/library")
 
     expect_corrected(send_text_back(ann, id), 2, kept: 2, added: 1, removed: 2)
-    expect statuses_in(ann, id) == ["rejected", "pending", "pending"]
+    expect entry_statuses(ann, id) == ["rejected", "pending", "pending"]
     expect ann.get("{path}/entries/2").text_at("name") == "Stedman"
     expect ann.get("{path}/entries/3").text_at("fault.code") == "bad_notation"
     expect ann.get("{path}/entries/4").status() == 404
@@ -881,10 +789,10 @@ test "of two entries that are alike, the accepted one is kept, and can still be 
     method = accept(tess, id, 2).text_at("id")
 
     expect_corrected(correct(bo, id, none, kent), 2, kept: 1, added: 0, removed: 1)
-    expect statuses_in(bo, id) == ["accepted"]
+    expect entry_statuses(bo, id) == ["accepted"]
     expect bo.get("/notebooks/{id}/entries/1").json_at("is_duplicate") == "false"
     expect tess.delete("/library/{method}").status() == 204
-    expect statuses_in(bo, id) == ["pending"]
+    expect entry_statuses(bo, id) == ["pending"]
   })
 }
 
@@ -894,7 +802,7 @@ test "a removed entry's decision doesn't come back, even on the line that it had
     id = upload_and_review_tuesday(ann, tess)
     expect_corrected(correct(ann, id, 1, "Hunt | 4 | x14"), 2, kept: 0, added: 1, removed: 3)
     expect_corrected(correct(ann, id, 2, tuesday), 3, kept: 0, added: 3, removed: 1)
-    expect statuses_in(ann, id) == ["pending", "pending", "pending"]
+    expect entry_statuses(ann, id) == ["pending", "pending", "pending"]
     expect ann.get("/notebooks/{id}/entries/2").text_at("same_as_library.name") == "Plain Bob"
   })
 }
@@ -923,10 +831,6 @@ test "a correction has an upload's refusals, which come after 404, 403 and stale
     expect tower_rows() == before
     expect correct(ann, id, 1, largest).status() == 200
   })
-}
-
-fn expect_nothing_readable(reply: Reply) {
-  expect reply.status() == 422 and reply.text_at("error") == "nothing_readable"
 }
 
 test "a correction with nothing readable is refused if it would remove a decided entry" {
@@ -958,7 +862,7 @@ test "a correction with nothing readable is refused if it would remove a decided
     }
 
     expect tower_rows() == before and ann.get("/notebooks/{id}/text").body == shown
-    expect statuses_in(ann, id) == ["accepted", "rejected", "pending"]
+    expect entry_statuses(ann, id) == ["accepted", "rejected", "pending"]
     expect_corrected(correct(ann, id, 1, "Slip | 6 | x16.16"), 2, kept: 0, added: 1, removed: 3)
   })
 }
@@ -1026,7 +930,7 @@ test "a decision that's made as its lines are swapped stays with its entry, or i
     (is_accepted, is_rejected) = (replies[0].status() == 201, replies[2].status() == 200)
     if not is_accepted { expect_stale(replies[0], 2) }
     if not is_rejected { expect_stale(replies[2], 2) }
-    expect statuses_in(ann, id) == [
+    expect entry_statuses(ann, id) == [
       if is_rejected { "rejected" } else { "pending" },
       if is_accepted { "accepted" } else { "pending" },
     ]
@@ -1044,7 +948,7 @@ test "a rejection that's made as a mistaken correction is sent either stands or 
 
     if replies[0].status() == 200 {
       expect_nothing_readable(replies[1])
-      expect statuses_in(ann, id) == ["rejected"]
+      expect entry_statuses(ann, id) == ["rejected"]
     } else {
       expect_stale(replies[0], 2)
       expect_corrected(replies[1], 2, kept: 0, added: 1, removed: 1)
@@ -1066,37 +970,15 @@ test "whatever fails, a correction is saved whole or not at all, and a retry isn
     shown = ann.get("/notebooks/{id}/text")
     if shown.int_at("revision") == 1 {
       expect reply.end is not :status(200) and shown.text_at("text") == tuesday
-      expect statuses_in(ann, id) == ["accepted", "rejected", "pending"]
+      expect entry_statuses(ann, id) == ["accepted", "rejected", "pending"]
     } else {
       expect shown.text_at("text") == tuesday_mended
-      expect statuses_in(ann, id) == ["pending", "rejected", "accepted"]
+      expect entry_statuses(ann, id) == ["pending", "rejected", "accepted"]
     }
 
     expect_corrected(correct(with_key, id, 1, tuesday_mended), 2, kept: 2, added: 1, removed: 1)
     expect ann.get("/library").body == first_library
   })
-}
-
-// Expects a 200 with just these lines in its two lists, and returns the accepted methods' ids.
-fn expect_outcome(reply: Reply, accepted: [Int], skipped: [(Int, Str)]) -> List<Text> {
-  expect reply.status() == 200
-  ids = List.filled_by(accepted.size, i => reply.text_at("accepted.{i}.id"))
-  accepted_items = List.filled_by(accepted.size, i => {
-    json.object().put("line", accepted[i]).put("id", ids[i]).finish()
-  })
-
-  skipped_items = skipped.map(((line, reason)) => {
-    json.object().put("line", line).put("reason", reason).finish()
-  })
-
-  expect reply.body
-    == "\{\"accepted\":[{accepted_items.join(",")}],\"skipped\":[{skipped_items.join(",")}]}"
-  ids
-}
-
-fn library_names(client: TestClient) -> List<Text> {
-  listed = client.get("/library")
-  List.filled_by(listed.int_at("items.size"), i => listed.text_at("items.{i}.name"))
 }
 
 const anns_methods = """
@@ -1210,7 +1092,7 @@ test "of a notebook's entries that share a cycle, the first that's pending and s
       [(1, "faulty"), (2, "rejected"), (4, "duplicate"), (5, "faulty"), (6, "rejected")],
     )
     expect library_names(tess) == ["C"]
-    expect statuses_in(tess, id)
+    expect entry_statuses(tess, id)
       == ["pending", "rejected", "accepted", "pending", "pending", "rejected"]
   })
 }
@@ -1231,7 +1113,7 @@ test "a corrected notebook is only accepted at its revision, and its lines are n
 
     // The acceptance goes with its entry through the next correction.
     expect correct(ann, id, 2, "smudge\n{tuesday_mended}").status() == 200
-    expect statuses_in(ann, id) == ["pending", "accepted", "rejected", "accepted"]
+    expect entry_statuses(ann, id) == ["pending", "accepted", "rejected", "accepted"]
   })
 }
 
@@ -1268,11 +1150,11 @@ test "a rejection that's made as its notebook is accepted either stands or is re
 
     if replies[1].status() == 200 {
       _ = expect_outcome(replies[0], [1], [(2, "rejected")])
-      expect statuses_in(tess, id) == ["accepted", "rejected"]
+      expect entry_statuses(tess, id) == ["accepted", "rejected"]
     } else {
       expect replies[1].text_at("error") == "already_accepted"
       _ = expect_outcome(replies[0], [1, 2], [])
-      expect statuses_in(tess, id) == ["accepted", "accepted"]
+      expect entry_statuses(tess, id) == ["accepted", "accepted"]
     }
   })
 }
@@ -1288,10 +1170,10 @@ test "a correction that's made as its notebook is accepted gets nothing unread i
     expect_corrected(replies[1], 2, kept: 1, added: 1, removed: 1)
     if replies[0].status() == 200 {
       _ = expect_outcome(replies[0], [1, 2], [])
-      expect library_names(ann) == ["A", "B"] and statuses_in(ann, id) == ["pending", "accepted"]
+      expect library_names(ann) == ["A", "B"] and entry_statuses(ann, id) == ["pending", "accepted"]
     } else {
       expect_stale(replies[0], 2)
-      expect library_names(ann).is_empty() and statuses_in(ann, id) == ["pending", "pending"]
+      expect library_names(ann).is_empty() and entry_statuses(ann, id) == ["pending", "pending"]
     }
   })
 }
@@ -1309,10 +1191,10 @@ test "whatever fails, a notebook's methods are accepted all together or not at a
     start([])
     if library_names(ann).is_empty() {
       expect reply.end is not :status(200)
-      expect statuses_in(ann, id) == ["pending", "pending", "rejected", "pending"]
+      expect entry_statuses(ann, id) == ["pending", "pending", "rejected", "pending"]
     } else {
       expect library_names(ann) == ["A", "B", "D"]
-      expect statuses_in(ann, id) == ["accepted", "accepted", "rejected", "accepted"]
+      expect entry_statuses(ann, id) == ["accepted", "accepted", "rejected", "accepted"]
     }
 
     // Either way, a retry is told what the request added.
@@ -1492,17 +1374,8 @@ test "the captain can't leave, with or without their password, and loses nothing
   })
 }
 
-fn start_with_captain(name: Str) {
-  start(["CAPTAIN_NAME={name}", "CAPTAIN_PASSWORD={name} password"])
-}
-
 fn review_statuses(clients: [TestClient]) -> List<Int> {
   clients.map(client => client.get("/review").status())
-}
-
-// Every notebook, entry, decision and library method, as they're saved.
-fn tower_rows() -> List<scenarios.StoredRow> {
-  stored_rows("notebooks") + stored_rows("texts") + stored_rows("entries") + stored_rows("library")
 }
 
 test "a handover leaves the old captain a member, and the tower's work as it was" {
@@ -1952,13 +1825,6 @@ fn Model.act(edit self, action: Action) {
       start([])
     }
   }
-}
-
-// The entries in a JSON list, as their paths.
-fn paths_in(reply: Reply, list: Str) -> List<Text> {
-  List.filled_by(reply.int_at("{list}.size"), i => {
-    "/notebooks/{reply.text_at("{list}.{i}.notebook")}/entries/{reply.int_at("{list}.{i}.line")}"
-  })
 }
 
 fn Model.expect_shown(self) {
