@@ -1,13 +1,9 @@
 // These tests run the real server on a simulated network, disk and clock.
 import json
 import tasks
-import server/access_test { Customer }
-import server/request_search
 import server/scenarios {
-  Reply, TestClient, anonymous, as_user, becomes_true, day, kill, power_loss, run_command, start,
-  stored_rows, wait,
+  Reply, TestClient, anonymous, becomes_true, kill, power_loss, run_command, start, stored_rows,
 }
-import server/two_worlds
 import ./lines
 import ./older_data { read_then }
 import ./scenes/replies {
@@ -15,8 +11,7 @@ import ./scenes/replies {
   expect_stale, library_names, names_in, paths_in, tower_rows,
 }
 import ./scenes/requests {
-  accept, accept_all, correct, join, log_in, log_in_captain, reject, sign_up, start_with_captain,
-  upload,
+  accept, accept_all, correct, log_in, log_in_captain, reject, sign_up, start_with_captain, upload,
 }
 import ./scenes/samples {
   plain_bob, tuesday, tuesday_mended, tuesday_reworked, upload_and_review_tuesday,
@@ -24,13 +19,17 @@ import ./scenes/samples {
 
 with scenarios
 
-const tower_settings: List<Text> = [
+const tower_settings: [Str] = [
   "JOIN_CODE=look-to",
   "CAPTAIN_NAME=tess",
   "CAPTAIN_PASSWORD=tess password",
 ]
 
-fn with_server(scenario: fn()) { scenarios.run(main, settings: tower_settings, scenario) }
+pub fn with_server(scene: fn()) { with_settings(tower_settings, scene) }
+
+pub fn with_settings(settings: [Str], scene: fn()) {
+  scenarios.run(main, settings: settings, scene)
+}
 
 test "an upload's entries are listed with their faults, and survive a crash" {
   with_server(() => {
@@ -706,7 +705,7 @@ fn save_as_before(program: Str) -> u8 {
 }
 
 // The scene is given ann, tess and the notebook's id.
-fn with_older_notebook(program: Str, scene: fn(TestClient, TestClient, Str)) {
+pub fn with_older_notebook(program: Str, scene: fn(TestClient, TestClient, Str)) {
   scenarios.run(
     main,
     autostart: false,
@@ -1278,208 +1277,6 @@ test "a notebook, a title and a reason are taken up to their limits, and no furt
   })
 }
 
-test "joining takes the tower's code" {
-  with_server(() => {
-    for code in ["look", "look-too", "LOOK-TO"] { expect join("ann", code).status() == 403 }
-    expect join("ann", "").status() == 403
-    expect join("ann", "look-to").status() == 200
-
-    // A stranger can't find out that the name is taken.
-    expect join("ann", "guess").status() == 403
-  })
-}
-
-test "a stranger can't tell what members have uploaded, or what the captain has accepted" {
-  set_time_limit(5m)
-  two_worlds.run(with_server, worlds => {
-    (ann, captain) = (sign_up("ann"), log_in_captain())
-    _ = worlds.secretly(owner: ann, outsiders: [anonymous()], () => {
-      uploaded = upload(ann, plain_bob)
-      _ = accept(captain, uploaded.text_at("id"), 1)
-      uploaded
-    })
-  })
-}
-
-// The made-up writes would join with the right code, whose holder is told that a name is taken. So
-// the scene sends that write itself, with a wrong code.
-test "a stranger can't tell who is a member" {
-  set_time_limit(5m)
-  two_worlds.run(with_server, except: ["POST /join"], scene: worlds => {
-    captain = log_in_captain()
-    _ = worlds.secretly_either(
-      owner: captain,
-      outsiders: [anonymous()],
-      () => upload(sign_up("ann"), plain_bob),
-      () => upload(sign_up("bo"), plain_bob),
-    )
-
-    _ = join("ann", "guess")
-    _ = anonymous().post("/login", "name=ann&password=a+wrong+guess", :form)
-  })
-}
-
-test "a wrong code gets the same reply, however near it is to the right one" {
-  code = each("look-to", "look-tp", "trebles-going")
-  scenarios.run(main, settings: ["JOIN_CODE={code}"], () => {
-    for guess in ["", "l", "look-t", "look-tx", "look-too"] {
-      reply = join("ann", guess)
-      expect reply.status() == 403 and not reply.contains(code)
-      expect reply.body == `{"error":"wrong_code","message":"That isn't the tower's join code."}`
-    }
-  })
-}
-
-test "guessing the code is cut short" {
-  with_server(() => {
-    for i in 0..60 { expect join("ann", "guess{i}").status() == 403 }
-    expect join("ann", "look-to").status() == 429
-  })
-}
-
-test "logging out ends a session" {
-  with_server(() => {
-    ann = sign_up("ann")
-    expect ann.post("/logout", "").status() == 204
-    expect ann.get("/library").status() == 401
-  })
-}
-
-test "an old session needs the password to delete the account" {
-  with_server(() => {
-    ann = sign_up("ann")
-    wait(day)
-    expect ann.delete("/me").status() == 403
-    expect ann.call("DELETE", "/me", `{"password":"ann password"}`).status() == 204
-  })
-}
-
-test "the captain can't leave, with or without their password, and loses nothing by trying" {
-  with_server(() => {
-    captain = log_in_captain()
-    notebook = upload(captain, plain_bob).text_at("id")
-    for delay in [0s, day] {
-      wait(delay)
-      for body in ["", `{"password":"tess password"}`, `{"password":"a wrong guess"}`] {
-        refused = captain.call("DELETE", "/me", body)
-        expect refused.status() == 409
-        expect refused.body
-          == `{"error":"is_captain","message":"Hand over to a new captain first."}`
-      }
-    }
-
-    wait(1m)  // A removed member's notebooks would be deleted in this time.
-    expect captain.get("/notebooks/{notebook}").status() == 200
-    expect log_in_captain().get("/review").status() == 200
-  })
-}
-
-fn review_statuses(clients: [TestClient]) -> List<Int> {
-  clients.map(client => client.get("/review").status())
-}
-
-test "a handover leaves the old captain a member, and the tower's work as it was" {
-  with_server(() => {
-    (ann, tess) = (sign_up("ann"), log_in_captain())
-    anns = upload(ann, "{plain_bob}\nSlip | 6 | x16.16").text_at("id")
-    method = accept(tess, anns, 1).text_at("id")
-    expect reject(tess, anns, 2).status() == 200
-    own = upload(tess, "Hunt | 4 | x14").text_at("id")
-    expect tess.delete("/me").text_at("error") == "is_captain"
-    expect tess.get("/notebooks/{own}").status() == 200
-    before = tower_rows()
-    expect before.size == 8
-
-    // A member's name makes no account, so it's no handover.
-    start(["CAPTAIN_NAME=ann", "CAPTAIN_PASSWORD=a new password"])
-    expect anonymous().post("/login", "name=ann&password=a+new+password", :form).status() == 401
-    expect review_statuses([log_in("ann"), tess]) == [403, 200]
-
-    start_with_captain("uma")
-    uma = log_in("uma")
-    expect review_statuses([uma, ann]) == [200, 403]
-    expect tower_rows() == before
-    expect names_in(uma.get("/library")) == "Plain Bob"
-    rejected = uma.get("/notebooks/{anns}/entries/2")
-    expect rejected.text_at("status") == "rejected" and rejected.text_at("rejection") == "See me."
-
-    for former in [copy tess, log_in("tess")] {
-      expect former.get("/review").status() == 403
-      expect accept(former, own, 1).status() == 403
-      expect accept_all(former, own).status() == 403
-      expect reject(former, own, 1).status() == 403
-      expect former.delete("/library/{method}").status() == 403
-      expect former.delete("/notebooks/{anns}").status() == 403
-      expect former.get("/library").status() == 200
-      expect upload(former, "smudge").status() == 201
-    }
-
-    for name in ["tess", ""] {
-      start_with_captain(name)
-      expect review_statuses([uma, tess]) == [200, 403]
-    }
-
-    expect tess.call("DELETE", "/me", `{"password":"tess password"}`).status() == 204
-    expect becomes_true(1m, () => ann.get("/notebooks").int_at("items.size") == 1)
-    expect ann.get("/notebooks/{anns}").status() == 200
-    expect names_in(ann.get("/library")) == "Plain Bob"
-    refused = uma.delete("/me")
-    expect refused.status() == 409 and refused.text_at("error") == "is_captain"
-  })
-}
-
-test "a start that makes no account changes nobody's role" {
-  with_server(() => {
-    (ann, tess) = (sign_up("ann"), log_in_captain())
-    start_with_captain("uma")
-    uma = log_in("uma")
-    for (name, password) in [
-      ("uma", "a new password"),
-      ("UMA", "a new password"),
-      ("Tess", "tess password"),
-      ("ann", "ann password"),
-      ("", "a new password"),
-      ("not/a/name", "a new password"),
-      ("vic", "short"),
-      ("vic", "password"),
-      ("vic", ""),
-    ] {
-      start(["CAPTAIN_NAME={name}", "CAPTAIN_PASSWORD={password}"])
-      expect review_statuses([uma, tess, ann]) == [200, 403, 403]
-    }
-
-    // A former captain's name is no use even once they've left, or someone else has taken it.
-    expect tess.delete("/me").status() == 204
-    for name in ["tess", "TESS"] {
-      start_with_captain(name)
-      expect uma.get("/review").status() == 200
-    }
-
-    newcomer = sign_up("tess")
-    start_with_captain("tess")
-    expect review_statuses([uma, newcomer]) == [200, 403]
-
-    // A refused password hasn't used up the name.
-    start_with_captain("vic")
-    expect review_statuses([log_in("vic"), uma]) == [200, 403]
-  })
-}
-
-test "a departed member's name makes a captain only if no start has tried it" {
-  with_server(() => {
-    (ann, bo, tess) = (sign_up("ann"), sign_up("bo"), log_in_captain())
-    start_with_captain("ann")
-    expect ann.delete("/me").status() == 204 and bo.delete("/me").status() == 204
-
-    // The slip is still in the settings.
-    start([])
-    expect tess.get("/review").status() == 200
-
-    start_with_captain("bo")
-    expect review_statuses([log_in("bo"), tess, bo]) == [200, 403, 401]
-  })
-}
-
 // Saves what the server did before there were handovers, when each new name added a captain.
 fn add_captain_as_before(_program: Str) -> u8 {
   {
@@ -1494,7 +1291,7 @@ fn add_captain_as_before(_program: Str) -> u8 {
 }
 
 // The server is started with no CAPTAIN_NAME, on data in which tess and uma are both captains.
-fn with_two_captains(scenario: fn()) {
+pub fn with_two_captains(scenario: fn()) {
   scenarios.run(
     main,
     autostart: false,
@@ -1510,90 +1307,6 @@ fn with_two_captains(scenario: fn()) {
       scenario()
     },
   )
-}
-
-test "several captains in older data stay until the next handover, which stands them all down" {
-  with_two_captains(() => {
-    (tess, uma) = (log_in("tess"), log_in("uma"))
-    expect review_statuses([tess, uma]) == [200, 200]
-    start_with_captain("uma")
-    expect review_statuses([tess, uma]) == [200, 200]
-    expect tasks.map([copy tess, copy uma], captain => captain.delete("/me").status()) == [409, 409]
-
-    start_with_captain("vic")
-    expect review_statuses([log_in("vic"), tess, uma]) == [200, 403, 403]
-  })
-}
-
-test "whatever fails, a handover happens whole or not at all, and lasts once it's been seen" {
-  set_time_limit(120s)
-  with_two_captains(() => {
-    (tess, uma) = (log_in("tess"), log_in("uma"))
-    notebook = upload(tess, "{plain_bob}\nsmudge").text_at("id")
-    expect accept(uma, notebook, 1).status() == 201 and reject(uma, notebook, 2).status() == 200
-    before = tower_rows()
-
-    early = simulate(() => {
-      start_with_captain("vic")
-      reply = tess.get("/review")
-
-      // Later starts have no name, so that they can't finish what this one left half done.
-      start_with_captain("")
-      reply
-    })
-
-    power_loss()
-    start([])
-    login = anonymous().post("/login", "name=vic&password=vic+password", :form)
-    if login.status() == 200 {
-      expect review_statuses([as_user("vic").with_login(login), tess, uma]) == [200, 403, 403]
-    } else {
-      expect login.status() == 401 and review_statuses([tess, uma]) == [200, 200]
-      expect early.end is not :status(403)
-    }
-
-    // Either way, starting with the name again leaves vic the only captain.
-    start_with_captain("vic")
-    expect review_statuses([log_in("vic"), tess, uma]) == [200, 403, 403]
-    expect tower_rows() == before
-  })
-}
-
-fn set_up_member(name: Str) -> Customer {
-  (member, captain) = (sign_up(name), log_in_captain())
-
-  // The library takes a method only once, so each member's first has its own number of bells.
-  own = "{name} | {name.size} | 12.1"
-  text = "{own}\n{name} | 4 | x14\n{name} | 4 | 14x\nSlip | 6 | x16.16\nsmudge"
-  notebook = upload(member, text).text_at("id")
-  _ = accept(captain, notebook, 1)
-  _ = reject(captain, notebook, 3)
-
-  // A second notebook is corrected, so that this one stays at the revision that's the default.
-  _ = correct(member, upload(member, "smudge\nblot").text_at("id"), 1, "blot\n{own}")
-  Customer {
-    people: [member],
-    staff: [captain],
-    refused: [
-      (member, "GET /review"),
-      (member, "POST /notebooks/:id/accept"),
-      (member, "POST /notebooks/:id/entries/*"),
-      (member, "DELETE /library/:id"),
-    ],
-  }
-}
-
-// The tower shares its notebooks, so this looks at what members, strangers and forged tokens can
-// do.
-test "each route turns away whoever may not use it" {
-  set_time_limit(5m)
-  access_test.run(with_server, set_up_member, [:shared("/*")])
-}
-
-// This sends thousands of generated requests, and fails if one breaks a rule in state.stet, causes
-// a panic or gets a 500.
-test "no sequence of requests breaks a rule" (seed: request_search.Seed) {
-  request_search.run(with_server, seed, set_up_member)
 }
 
 // A model of the tower, which calls none of the server's code. Entries with the same `cycle` are
