@@ -17,12 +17,6 @@ pub const tuesday_mended = """
   Plain Bob | Minor | -1-1-1,2
   """
 
-pub const tuesday_reworked = """
-  Cambridge | 6 | x36x14x12x36x14x56,12
-  Slip | 6 | x16
-  Plain Bob | 6 | 12x16x16x16x16x16x
-  """
-
 // Returns the id of ann's notebook, in which line 2 is accepted and line 3 is rejected.
 pub fn upload_and_review_tuesday(ann: TestClient, tess: TestClient) -> Text {
   id = upload(ann, tuesday).text_at("id")
