@@ -1,6 +1,7 @@
 // Correcting a notebook, and what becomes of the captain's decisions.
 import tasks
 import server/scenarios { Reply, TestClient, anonymous, power_loss, start }
+import /src/lines
 import /src/main { with_server }
 import ./replies {
   entry_statuses, expect_corrected, expect_nothing_readable, expect_outcome, expect_stale,
@@ -117,6 +118,21 @@ test "a heading that's put above a byte order mark costs no entry its rejection"
   })
 }
 
+test "a rejection outlasts a new spelling of the bells and steps, but not of the name" {
+  with_server(() => {
+    (ann, tess) = (sign_up("ann"), log_in_captain())
+    id = upload(ann, plain_bob).text_at("id")
+    expect reject(tess, id, 1).status() == 200
+    respelled = correct(ann, id, 1, "Plain Bob|Minor|-1-1-1,2")
+    expect_corrected(respelled, 2, kept: 1, added: 0, removed: 0)
+    expect entry_statuses(ann, id) == ["rejected"]
+
+    renamed = correct(ann, id, 2, "Plain  Bob | 6 | x16x16x16,12")
+    expect_corrected(renamed, 3, kept: 0, added: 1, removed: 1)
+    expect entry_statuses(ann, id) == ["pending"]
+  })
+}
+
 test "of two entries that are alike, the accepted one is kept, and can still be withdrawn" {
   with_server(() => {
     (bo, tess) = (sign_up("bo"), log_in_captain())
@@ -201,6 +217,21 @@ test "a correction with nothing readable is refused if it would remove a decided
     expect tower_rows() == before and ann.get("/notebooks/{id}/text").body == shown
     expect entry_statuses(ann, id) == ["accepted", "rejected", "pending"]
     expect_corrected(correct(ann, id, 1, "Slip | 6 | x16.16"), 2, kept: 0, added: 1, removed: 3)
+  })
+}
+
+test "a method that's too long counts as readable, and its changes count toward the limit" {
+  set_time_limit(120s)
+  with_server(() => {
+    (ann, tess) = (sign_up("ann"), log_in_captain())
+    id = upload(ann, "Hunt | 4 | x14").text_at("id")
+    expect reject(tess, id, 1).status() == 200
+    refused = correct(ann, id, 1, "{lines.endless}\n".repeat(21))
+    expect refused.status() == 422 and refused.text_at("error") == "too_many_changes"
+    expect refused.text_at("message").ends_with("Split the notebook before line 21.")
+
+    expect_corrected(correct(ann, id, 1, lines.endless), 2, kept: 0, added: 1, removed: 1)
+    expect ann.get("/notebooks/{id}/entries/1").text_at("fault.code") == "too_long"
   })
 }
 

@@ -157,6 +157,16 @@ test "an entry's rows are shown, even if one is repeated" {
   })
 }
 
+test "an entry that can't be read has no rows, and nor has a line with no entry" {
+  with_server(() => {
+    ann = sign_up("ann")
+    id = upload(ann, "smudge\n".repeat(51)).text_at("id")
+    unreadable = ann.get("/notebooks/{id}/entries/1/rows")
+    expect unreadable.status() == 409 and unreadable.text_at("error") == "unreadable"
+    expect ann.get("/notebooks/{id}/entries/52/rows").status() == 404
+  })
+}
+
 test "its owner or the captain deletes a notebook, which clears flags and spares the library" {
   with_server(() => {
     (ann, bo, captain) = (sign_up("ann"), sign_up("bo"), log_in_captain())

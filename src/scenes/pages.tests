@@ -2,7 +2,7 @@
 import json
 import server/scenarios { Reply, TestClient }
 import /src/main { with_server }
-import ./replies { all_items, names_in }
+import ./replies { all_items, field_of_each, names_in }
 import ./requests { accept, correct, log_in_captain, sign_up, upload }
 import ./samples { plain_bob }
 
@@ -16,6 +16,22 @@ test "entries come in pages, in the order of their lines" {
     second = ann.get("/notebooks/{id}/entries?limit=9&from={first.text_at("next")}")
     expect first.int_at("items.8.line") == 9 and second.int_at("items.0.line") == 10
     expect second.int_at("items.size") == 2 and second.json_at("next") == "null"
+  })
+}
+
+test "a page has 50 items, unless its limit is another from 1 to 200" {
+  with_server(() => {
+    (ann, tess) = (sign_up("ann"), log_in_captain())
+    entries = "/notebooks/{upload(ann, "smudge\n".repeat(51)).text_at("id")}/entries"
+    first = ann.get(entries)
+    expect first.int_at("items.size") == 50
+    expect field_of_each(ann.get("{entries}?from={first.text_at("next")}"), "line") == ["51"]
+
+    for list in [copy entries, "/notebooks", "/review", "/library"] {
+      for (limit, status) in [(0, 400), (201, 400), (200, 200)] {
+        expect tess.get("{list}?limit={limit}").status() == status
+      }
+    }
   })
 }
 
@@ -76,6 +92,34 @@ test "a decision between two pages doesn't begin the notebook again" {
     first = tess.get("{list}limit=1")
     expect accept(tess, id, 1).status() == 201
     expect entries_after(tess, list, first) == ["B1"]
+  })
+}
+
+test "the review goes on with the next notebook if a correction leaves this one nothing for it" {
+  with_server(() => {
+    (ann, tess) = (sign_up("ann"), log_in_captain())
+    id = upload(ann, "A | 6 | x55\nB | 6 | x55").text_at("id")
+    expect upload(ann, "C | 6 | x55").status() == 201
+    first = tess.get("/review?only=faulty&limit=1")
+    expect names_in(first) == "A"
+
+    expect correct(ann, id, 1, "A | 6 | x16\nB | 4 | x14").status() == 200
+    second = tess.get("/review?only=faulty&limit=1&from={first.text_at("next")}")
+    expect names_in(second) == "C" and second.json_at("next") == "null"
+  })
+}
+
+test "an entry that joins the review behind the page is only shown from the start" {
+  with_server(() => {
+    (ann, tess) = (sign_up("ann"), log_in_captain())
+    id = upload(ann, "A | 4 | x14\nB | 6 | x16\nC | 8 | x18").text_at("id")
+    method = accept(tess, id, 1).text_at("id")
+    first = tess.get("/review?limit=1")
+    expect names_in(first) == "B"
+
+    expect tess.delete("/library/{method}").status() == 204
+    expect entries_after(tess, "/review?", first) == ["C1"]
+    expect names_in(tess.get("/review")) == "ABC"
   })
 }
 

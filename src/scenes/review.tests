@@ -121,6 +121,21 @@ test "a member sees why an entry was rejected, and the captain can still accept 
   })
 }
 
+test "a second rejection replaces the reason, and an empty one is refused before 404 and stale" {
+  with_server(() => {
+    (ann, tess) = (sign_up("ann"), log_in_captain())
+    id = upload(ann, plain_bob).text_at("id")
+    for reason in ["First", "Second"] { expect reject(tess, id, 1, reason: reason).status() == 200 }
+    entry = ann.get("/notebooks/{id}/entries/1")
+    expect entry.text_at("rejection") == "Second" and entry.int_at("revision") == 1
+
+    expect reject(tess, id, 1, reason: "").status() == 400
+    expect reject(tess, id, 1, 2, reason: "").status() == 400
+    expect reject(tess, "other", 1, reason: "").status() == 400
+    expect ann.get("/notebooks/{id}/entries/1").body == entry.body
+  })
+}
+
 test "a decision about another revision is stale, whatever is on its line" {
   with_server(() => {
     (ann, captain) = (sign_up("ann"), log_in_captain())
