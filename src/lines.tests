@@ -39,16 +39,16 @@ table Padding | symbols: Str {
   no_break    | "\u{a0}"
 }
 
-type Jotting = entry | smudge | comment | blank
+type LineKind = entry | smudge | comment | blank
 
 test "every entry is read once, under its own number, however the lines end" (
-  jottings: List<(Jotting, Padding, Ending)>,
+  drawn: List<(LineKind, Padding, Ending)>,
 ) {
   var text = "", expected = List<(Int, Text, Text, Bool)>()
-  for i, (jotting, padding, ending) in jottings {
+  for i, (kind, padding, ending) in drawn {
     (number, pad) = (i + 1, padding.symbols)
     name = "St Mary’s #{number}"
-    written: Text = match jotting {
+    written: Text = match kind {
       :entry => "{name}{pad}|{pad}4{pad}|{pad}x14"
       :smudge => "smudge {number}"
       :comment => "# {name} | 4 | x14"
@@ -56,23 +56,23 @@ test "every entry is read once, under its own number, however the lines end" (
     }
 
     text.add("{pad}{written}{pad}{ending.symbols}")
-    if jotting is :entry { expected.push((number, written, name, true)) }
-    if jotting is :smudge { expected.push((number, written, "", false)) }
+    if kind is :entry { expected.push((number, written, name, true)) }
+    if kind is :smudge { expected.push((number, written, "", false)) }
   }
 
-  expected.push((jottings.size + 1, "unended", "", false))
+  expected.push((drawn.size + 1, "unended", "", false))
   found = read_notebook(text + "unended")
   expect found.lines.map(((number, line)) => (number, line.written, line.name, line.is_sound()))
     == expected
 }
 
 test "byte order marks never change which entries a text has, or how they're read" (
-  jottings: List<(Jotting, Padding, Ending)>,
+  drawn: List<(LineKind, Padding, Ending)>,
   marks: List<u16>,
 ) {
   var plain = ""
-  for (jotting, padding, ending) in jottings {
-    written = match jotting {
+  for (kind, padding, ending) in drawn {
+    written = match kind {
       :entry => "St Mary’s | Minor | &x16x16x16, +12"
       :smudge => "smudge"
       :comment => "# Hunt | 4 | x14"

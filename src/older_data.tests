@@ -1,90 +1,134 @@
-// What earlier builds saved, so that a scene can start on such data.
+// What earlier builds saved. Every test of older data describes it as an `OlderData`, and then has
+// it either in memory, from `opened`, or on a scene's disk, from `main.with_older_data`.
 import server/members
-import server/rules
 import server/saved_state
 import server/store
 import ./lines { Line }
-import ./state { EntryKey, Reason, Status, Title }
+import ./state { Accepted, database, Entry, EntryKey, Notebook, Reason, State, Status, Title }
 import ./verdicts { Examined }
 
-// An entry's number, the way that it was read then, and what the captain made of it.
-pub type Reviewed = (Int, Line, Status)
+pub type Build =
+  | first             // 167c3dd had no handovers or corrections, and kept no notebook's text.
+  | with_corrections  // cdab5c0 had today's tables, but still misread some lines.
+
+// An entry comes with the way that it was read then, and what the captain made of it.
+pub type OlderLine = comment(Text) | entry(Line, Status)
+
+// The first captain owns the notebook, which is only there if it has lines.
+pub data OlderData { build: Build, captains: List<Text> = ["ann"], notebook: List<OlderLine> = [] }
 
 // A line that an earlier build read as today's reads `meant`, under this name.
 pub fn read_then(written: Str, name: Str, meant: Str) -> Line {
   Line { written, name, reading: lines.read_line(meant).reading }
 }
 
-// These are the stored types as they were before there were corrections.
-data Notebook { title: Title, owner: Text, owner_name: Text, uploaded_at: Moment }
-data Entry { line: Line, rejection: Reason? = none }
-data Accepted { name: Text, examined: Examined, source: EntryKey, accepted_at: Moment }
+pub fn reason_for(number: Int) -> Reason { "Check line {number}" }
 
-type State {
-  notebooks: store.Table<Text, Notebook> = store.Table(),
-  entries: store.Table<EntryKey, Entry> = store.Table(),
-  library: store.Table<Text, Accepted> = store.Table(),
+pub const notebook_id = "n"
+
+pub fn OlderData.text(self) -> Text {
+  written = @notebook.map(line => match line {
+    :comment(text) => text
+    :entry(line_then, _) => line_then.written
+  })
+
+  written.join("\n")
 }
 
-State is store.Tables
-
-State is saved_state.Stored {
-  keeps_members = true
-  fn rules(_before: State, _after: State, edit _tx: saved_state.Tx) {}
+// Returns the tables as today's build has them once it has opened this data. A member's id is their
+// name.
+pub fn OlderData.opened(self) -> State {
+  var state = State {}
+  @add_notebook(edit state, @captains[0])
+  state
 }
 
-const database = saved_state.Database<State>.new()
+// The library has each cycle only once, so an entry stays pending if it couldn't have been
+// accepted.
+fn OlderData.add_notebook(self, edit state: State, owner: Str) {
+  now = Moment.epoch()
+  notebook = Notebook { title: "Practice", owner, owner_name: @captains[0], uploaded_at: now }
+  state.notebooks.put(notebook_id, notebook)
+  if @build is :with_corrections { state.texts.put(notebook_id, @text()) }
 
-// Adds a captain who's named in OLD_NAME, and saves these entries as their notebook. Returns its
-// id.
-pub fn save_notebook(entries: [Reviewed]) -> Text {
-  with saved_state.Store = database.open() {
-    members.add_admin_from_env("OLD_NAME", "OLD_PASSWORD", database)
-    database.change(rules.no_caller(), (state, tx) => {
-      id = tx.new_id()
-      [owner] = tx.members.list().items else panic("there isn't just one member")
-      notebook = Notebook {
-        title: "Practice",
-        owner: owner.id,
-        owner_name: owner.name,
-        uploaded_at: tx.now,
-      }
-
-      state.notebooks.insert(id, notebook)
-      for (number, line, status) in entries {
-        rejection: Reason? = if status is :rejected { "Check this" } else { none }
-        state.entries.insert((id, number), Entry { line, rejection })
-        if status is :accepted and line.examined() is some(examined) {
-          source: EntryKey = (id, number)
-          accepted = Accepted { name: line.name, examined, source, accepted_at: tx.now }
-          state.library.insert(examined.fingerprint, accepted)
-        }
-      }
-
-      id
-    })
+  for i, older_line in @notebook {
+    :entry(line, status) = older_line else continue
+    key: EntryKey = (notebook_id, i + 1)
+    rejection = if status is :rejected { some(reason_for(i + 1)) } else { none }
+    state.entries.put(key, Entry { line, rejection })
+    examined = line.examined() else continue
+    if status is :accepted and line.is_sound() and not state.library.has(examined.fingerprint) {
+      accepted = Accepted { name: line.name, examined, source: key, accepted_at: now }
+      state.library.put(examined.fingerprint, accepted)
+    }
   }
 }
 
-// These are the tables since there were corrections, without their rules.
-type LaterState {
-  notebooks: store.Table<Text, state.Notebook> = store.Table(),
-  entries: store.Table<EntryKey, state.Entry> = store.Table(),
-  library: store.Table<Text, state.Accepted> = store.Table(),
-  texts: store.Table<Text, Text> = store.Table(),
+// Adds the captain who's named in OLD_NAME to the data on disk, with the notebook if it's theirs.
+pub fn OlderData.save_captain(self) {
+  match @build {
+    :first => with saved_state.Store = first_database.open() {
+      members.add_admin_from_env_with(
+        "OLD_NAME",
+        "OLD_PASSWORD",
+        first_database,
+        (draft, added) => {
+          if @has_notebook_of(added.name) {
+            var state = State {}
+            @add_notebook(edit state, added.id)
+            draft.state.copy_rows_of(state)
+          }
+        },
+      )
+    }
+    :with_corrections => with saved_state.Store = database.open() {
+      members.add_admin_from_env_with("OLD_NAME", "OLD_PASSWORD", database, (draft, added) => {
+        if @has_notebook_of(added.name) { @add_notebook(edit draft.state, added.id) }
+      })
+    }
+  }
 }
 
-LaterState is store.Tables
+fn OlderData.has_notebook_of(self, name: Str) -> Bool {
+  name == @captains[0] and not @notebook.is_empty()
+}
 
-LaterState is saved_state.Stored {
+// These are the first build's stored types.
+data FirstNotebook { title: Title, owner: Text, owner_name: Text, uploaded_at: Moment }
+data FirstEntry { line: Line, rejection: Reason? = none }
+data FirstAccepted { name: Text, examined: Examined, source: EntryKey, accepted_at: Moment }
+
+type FirstState {
+  notebooks: store.Table<Text, FirstNotebook> = store.Table(),
+  entries: store.Table<EntryKey, FirstEntry> = store.Table(),
+  library: store.Table<Text, FirstAccepted> = store.Table(),
+}
+
+FirstState is store.Tables
+
+FirstState is saved_state.Stored {
   keeps_members = true
-  fn rules(_before: LaterState, _after: LaterState, edit _tx: saved_state.Tx) {}
+  fn rules(_before: FirstState, _after: FirstState, edit _tx: saved_state.Tx) {}
 }
 
-const later_database = saved_state.Database<LaterState>.new()
+const first_database = saved_state.Database<FirstState>.new()
 
-pub fn save_text(id: Str, text: Str) {
-  with saved_state.Store = later_database.open() {
-    later_database.change(rules.no_caller(), (state, _) => state.texts.put(id, text))
+fn FirstState.copy_rows_of(edit self, state: State) {
+  for (id, notebook) in state.notebooks.all().to_list() {
+    Notebook { title, owner, owner_name, uploaded_at, .. } = notebook
+    @notebooks.insert(id, FirstNotebook { title, owner, owner_name, uploaded_at })
+  }
+
+  for (key, entry) in state.entries.all().to_list() {
+    @entries.insert(key, FirstEntry { line: entry.line, rejection: entry.rejection })
+    if state.status(key, entry) is :accepted and entry.line.examined() is some(examined) {
+      (name, accepted_at) = (entry.line.name, Moment.epoch())
+      @library.insert(examined.fingerprint, FirstAccepted {
+        name,
+        examined,
+        source: key,
+        accepted_at,
+      })
+    }
   }
 }

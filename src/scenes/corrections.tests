@@ -41,7 +41,7 @@ fn expect_mending_to_keep_decisions(id: Str, ann: TestClient, bo: TestClient, te
   expect mended.int_at("items.0.method.changes") == 120
   expect bo.get("{path}/entries/1/rows").int_at("rows.size") == 121
   expect tess.get("/review").json_at("items") == "[{mended.json_at("items.0")}]"
-  expect mended.text_at("items.1.rejection") == "Check this"
+  expect mended.text_at("items.1.rejection") == "Check line 3"
   expect mended.text_at("items.2.written") == "Plain Bob | Minor | -1-1-1,2"
   expect bo.get("{path}/entries/4").status() == 404
   expect bo.get(path).json_at("counts") == `{"entries":3,"faulty":1,"duplicates":0}`

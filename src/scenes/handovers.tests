@@ -1,7 +1,8 @@
 // Handing over the captaincy.
 import tasks
 import server/scenarios { TestClient, anonymous, as_user, becomes_true, power_loss, start }
-import /src/main { with_server, with_two_captains }
+import /src/main { with_older_data, with_server }
+import /src/older_data { OlderData }
 import ./replies { names_in, tower_rows }
 import ./requests {
   accept, accept_all, log_in, log_in_captain, reject, sign_up, start_with_captain, upload,
@@ -113,6 +114,14 @@ test "a departed member's name makes a captain only if no start has tried it" {
 
     start_with_captain("bo")
     expect review_statuses([log_in("bo"), tess, bo]) == [200, 403, 401]
+  })
+}
+
+// The server is started with no CAPTAIN_NAME, on data in which tess and uma are both captains.
+fn with_two_captains(scene: fn()) {
+  with_older_data(OlderData { build: :first, captains: ["tess", "uma"] }, () => {
+    start([])
+    scene()
   })
 }
 

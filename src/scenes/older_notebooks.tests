@@ -1,12 +1,22 @@
 // Notebooks that an earlier build saved.
 import server/scenarios { Reply, TestClient }
-import /src/main { with_older_notebook }
+import /src/lines
+import /src/main { with_older_data }
+import /src/older_data { OlderData, OlderLine, notebook_id, read_then }
 import ./corrections { expect_two_corrections_to_keep_decisions }
 import ./replies { entry_statuses, expect_corrected, expect_outcome, library_names, names_in }
-import ./requests { accept_all, correct, sign_up }
-import ./samples { tuesday }
+import ./requests { accept_all, correct, log_in, log_in_captain, sign_up, start_with_captain }
+import ./samples { plain_bob, tuesday }
 
 with scenarios
+
+// The scene is given ann, tess and the id of ann's notebook.
+fn with_older_notebook(older: OlderData, scene: fn(TestClient, TestClient, Str)) {
+  with_older_data(older, () => {
+    start_with_captain("tess")  // This is a handover, so ann is an ordinary member.
+    scene(log_in("ann"), log_in_captain(), notebook_id)
+  })
+}
 
 fn send_text_back(member: TestClient, notebook: Str) -> Reply {
   shown = member.get("/notebooks/{notebook}/text")
@@ -14,7 +24,15 @@ fn send_text_back(member: TestClient, notebook: Str) -> Reply {
 }
 
 test "a notebook from before there were corrections keeps its decisions, and can be corrected" {
-  with_older_notebook("tuesday", (ann, tess, id) => {
+  written = tuesday.lines()
+  notebook: List<OlderLine> = [
+    :comment(written[0]),
+    :entry(lines.read_line(written[1]), :accepted),
+    :entry(lines.read_line(written[2]), :rejected),
+    :entry(lines.read_line(written[3]), :pending),
+  ]
+
+  with_older_notebook(OlderData { build: :first, notebook }, (ann, tess, id) => {
     bo = sign_up("bo")
     expect entry_statuses(bo, id) == ["accepted", "rejected", "pending"]
     shown = bo.get("/notebooks/{id}/text")
@@ -25,7 +43,13 @@ test "a notebook from before there were corrections keeps its decisions, and can
 }
 
 test "an older notebook with a line break in an entry is sent back, and keeps its rejections" {
-  with_older_notebook("tabbed", (ann, tess, id) => {
+  notebook: List<OlderLine> = [
+    :entry(read_then("Plain Bob | 6 | x16x16\u{b}x16,12", "Plain Bob", plain_bob), :rejected),
+    :entry(lines.read_line("Kent | 6 | 34x34.16x12x16x12x16,16"), :pending),
+    :entry(read_then("Our Own | 6 | 2−1−1−1−1−1−", "Our Own", "Our Own | 6 | ?"), :rejected),
+  ]
+
+  with_older_notebook(OlderData { build: :first, notebook }, (ann, tess, id) => {
     path = "/notebooks/{id}"
     expect ann.get("{path}/entries/3").text_at("fault.code") == "bad_notation"
     expect ann.get("{path}/text").text_at("text").lines()[0] == "Plain Bob | 6 | x16x16 x16,12"
@@ -44,7 +68,19 @@ test "an older notebook with a line break in an entry is sent back, and keeps it
 }
 
 test "an older notebook with byte order marks and a dash is sent back, and keeps its rejection" {
-  with_older_notebook("marked", (ann, tess, id) => {
+  (stedman, grandsire) = ("Stedman | 5 | 3.1.5.3.1.3,1", "Grandsire | 5 | 3,1.5.1.5.1")
+  notebook: List<OlderLine> = [
+    :comment("# Tuesday"),
+    :entry(read_then("\u{feff}{stedman}", "\u{feff}Stedman", stedman), :rejected),
+    :entry(
+      read_then("Plain Bob | 6 | x16x16x16 - 12", "Plain Bob", "P | 6 | x16x16x16x12"),
+      :accepted,
+    ),
+    :entry(read_then("\u{feff}# {grandsire}", "\u{feff}# Grandsire", grandsire), :pending),
+    :entry(lines.read_line("Original | 6 | x16"), :pending),
+  ]
+
+  with_older_notebook(OlderData { build: :with_corrections, notebook }, (ann, tess, id) => {
     path = "/notebooks/{id}"
     expect entry_statuses(ann, id) == ["rejected", "accepted", "pending", "pending"]
     expect names_in(ann.get("{path}/entries"))

@@ -21,6 +21,6 @@ pub const tuesday_mended = """
 pub fn upload_and_review_tuesday(ann: TestClient, tess: TestClient) -> Text {
   id = upload(ann, tuesday).text_at("id")
   expect accept(tess, id, 2).status() == 201
-  expect reject(tess, id, 3, reason: "Check this").status() == 200
+  expect reject(tess, id, 3, reason: "Check line 3").status() == 200
   id
 }
