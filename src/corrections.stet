@@ -3,8 +3,10 @@
 part proofs/corrections
 
 import error
+import ./likeness
 import ./lines { Contents, Line }
 import ./matching { Saved }
+import ./older_notebooks
 import ./state { are_alike, Entry, EntryKey, is_kept, Notebook, Origin, State }
 
 pub data Tally { kept: Int, added: Int, removed: Int }
@@ -13,11 +15,12 @@ spec fn is_kept_as_saved(was: State, old_key: EntryKey, now: State, key: EntryKe
   is_kept(was, old_key, now, key)
     and was.entries.row(old_key) is some(before)
     and now.entries.row(key) is some(after)
-    and lines.are_alike(before.line, after.line)
+    and likeness.are_alike(before.line, after.line)
 }
 
 spec fn is_outdated(state: State, key: EntryKey) -> Bool {
-  state.entries.row(key) is some(entry) and not lines.is_alike_today(entry.line, entry.line)
+  state.entries.row(key) is some(entry)
+    and not older_notebooks.is_alike_today(entry.line, entry.line)
 }
 
 // `contents` is what was read from `text`. Fails with 422 if none of its entries can be read, and a
@@ -125,8 +128,8 @@ pub fn apply(edit state: State, id: Str, text: Str, contents: Contents) -> Tally
   candidates = olds.map(((key, entry)) => {
     line = entry.line
     Saved {
-      likeness: line.likeness(),
-      today: line.likeness_today(),
+      likeness: likeness.of(line),
+      today: older_notebooks.likeness_today(line),
       status: state.status(key, entry),
     }
   })
@@ -142,7 +145,7 @@ pub fn apply(edit state: State, id: Str, text: Str, contents: Contents) -> Tally
     (candidates[position].status is not :pending) == was.is_decided((id, olds[position].0.1))
   }
 
-  likenesses = contents.lines.map(((_, line)) => line.likeness())
+  likenesses = contents.lines.map(((_, line)) => likeness.of(line))
   partners = matching.partners(candidates, likenesses)
   if contents.lines.all(((_, line)) => line.examined() is none)
       and drops_a_decision(candidates, partners) {

@@ -91,7 +91,7 @@ test "a text that's sent back has today's readings and every rejection, whicheve
     entry = after.entries.get(key) else panic("line {i + 1} is missing")
     expect entry.line == lines.read_line(written)
     expect entry.rejection == if status is :rejected { some(reason_for(i + 1)) } else { none }
-    if entry.line.likeness() == saved[i].likeness() and old_statuses[i] is :accepted {
+    if likeness.of(entry.line) == likeness.of(saved[i]) and old_statuses[i] is :accepted {
       expect after.status(key, entry) is :accepted
     }
   }

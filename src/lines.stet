@@ -27,45 +27,6 @@ pub spec fn Line.is_true(self) -> Bool {
 
 pub fn Line.is_sound(self) -> Bool { @examined()?.verdict == :sound }
 
-// Two entries are alike if this is the same for both. A method isn't reduced to its cycle here.
-pub type Likeness = unreadable(written: Text) | method(name: Text, method: Method)
-
-pub fn Line.likeness(self) -> Likeness {
-  match @reading {
-    :unreadable(_) => :unreadable(written: @written)
-    :method(examined) => :method(name: @name, method: examined.method)
-  }
-}
-
-// An early build left some line breaks inside an entry, and took them for spaces.
-pub fn Line.on_one_line(self) -> Text { unicode.split_where(@written, ends_line).join(" ") }
-
-// An earlier build may have read this line another way. This is none if it's no longer an entry.
-pub fn Line.likeness_today(self) -> Likeness? {
-  likeness_of(try entry_on(without_byte_order_marks(@on_one_line())))
-}
-
-// The saved line, read as it would be today, is alike the other.
-pub spec fn is_alike_today(saved: Line, other: Line) -> Bool {
-  saved.likeness_today() returns _
-    and if saved.likeness_today() returns today { today == some(other.likeness()) }
-}
-
-pub spec fn are_alike(one: Line, other: Line) -> Bool {
-  match (one.reading, other.reading) {
-    (:method(a), :method(b)) => one.name == other.name
-      and a.method.bells == b.method.bells
-      and a.method.steps == b.method.steps
-    (:unreadable(_), :unreadable(_)) => one.written == other.written
-    else => false
-  }
-}
-
-// Rules share `likeness` with the code, so this says what it means.
-pub proof fn likeness_tells_what_is_alike(one: Line, other: Line) {
-  claim (one.likeness() == other.likeness()) == are_alike(one, other)
-}
-
 pub fn Misreading.message(self) -> Text {
   match self {
     :not_three_parts => "An entry is written as: name | bells | notation."
@@ -119,46 +80,43 @@ pub fn read_notebook(text: Str) -> Contents {
 }
 
 // Some editors begin a file with one, which is further in once files are joined or added to.
-fn without_byte_order_marks(text: Str) -> Text { text.replace("\u{feff}", "") }
+pub fn without_byte_order_marks(text: Str) -> Text { text.replace("\u{feff}", "") }
 
-// `lines` only knows LF and CR LF. If another ending were missed, a comment would swallow the
-// entries after it.
+// The standard library's `Str.lines` won't do, since it only splits at LF and CR LF. If another
+// ending were missed, a comment would swallow the entries after it.
 fn split_lines(text: Str) -> List<Text> {
   unicode.split_where(text.replace("\r\n", "\n"), ends_line).map(line => Text(line))
 }
 
-fn ends_line(symbol: Char) -> Bool {
+pub fn ends_line(symbol: Char) -> Bool {
   symbol is '\n' | '\u{b}' | '\u{c}' | '\r' | '\u{85}' | '\u{2028}' | '\u{2029}'
 }
 
 // Returns what's written on the line, or none if it's blank or a comment.
-fn entry_on(line: Str) -> Str? {
+pub fn entry_on(line: Str) -> Str? {
   written = unicode.trim(line)
   if written.is_empty() or written.starts_with("#") { none } else { written }
 }
 
 pub fn read_line(written: Str) -> Line {
   claim result.is_true()
-  claim result.likeness() == likeness_of(written)
 
-  [name, stage, steps] = parts_of(written)
-    else return Line { written, name: "", reading: :unreadable(:not_three_parts) }
-
-  method = read_parts(name, stage, steps) catch why {
-    return Line { written, name, reading: :unreadable(why) }
+  match take parse(written) {
+    :unreadable(name, why) => Line { written, name, reading: :unreadable(why) }
+    :method(name, method) => Line { written, name, reading: :method(verdicts.examine(method)) }
   }
-
-  Line { written, name, reading: :method(verdicts.examine(method)) }
 }
 
-// This doesn't ring the method, so it's quick enough to call inside a change.
-fn likeness_of(written: Str) -> Likeness {
-  [name, stage, steps] = parts_of(written) else return :unreadable(written: written)
-  method = read_parts(name, stage, steps) catch _ { return :unreadable(written: written) }
+// What an entry says, before its method is rung.
+pub type Parsed = unreadable(name: Text, why: Misreading) | method(name: Text, method: Method)
+
+pub fn parse(written: Str) -> Parsed {
+  [name, stage, steps] = written.split('|').map(part => unicode.trim(part))
+    else return :unreadable(name: "", why: :not_three_parts)
+
+  method = read_parts(name, stage, steps) catch why { return :unreadable(name: name, why: why) }
   :method(name: name, method: method)
 }
-
-fn parts_of(written: Str) -> List<Str> { written.split('|').map(part => unicode.trim(part)) }
 
 fn read_parts(name: Str, stage: Str, steps: Str) -> Method {
   claim if succeeds {

@@ -118,32 +118,6 @@ test "a method is sound, repeats a row or is too long" {
   expect verdict_of(endless) == :too_long
 }
 
-fn read_alike(one: Str, other: Str) -> Bool {
-  read_line(one).likeness() == read_line(other).likeness()
-}
-
-test "entries are alike if they have the same name, bells and steps, however those are spelled" {
-  bob = "Bob | 6 | x16x16x16,12"
-  expect read_alike(bob, each("Bob|Minor|-1-1-1,2", "Bob | 6 | x16x16x16x16x16x12"))
-  expect not read_alike(
-    bob,
-    each(
-      "bob | 6 | x16x16x16,12",
-      "Bob | 8 | x16x16x16,12",
-      "Bob | 6 | x16x16x16,14",
-      "Bob | 6 | 12x16x16x16x16x16x",
-      "Bob | 6 | x16x16x16,12,x16x16x16,12",
-      "Bob | 6 | ?",
-    ),
-  )
-  expect not read_alike("Swap | 4 | x", "Swap | 5 | 5")
-}
-
-test "entries that can't be read are alike only if they're written the same" {
-  expect read_alike("Bob | 6 | ?", "Bob | 6 | ?")
-  expect not read_alike("Bob | 6 | ?", "Bob | Minor | ?") and not read_alike("smudge", "blot")
-}
-
 test "a notebook is refused if it's empty or over a limit" {
   expect read_notebook(each("# nothing\n", "\n\u{feff}")) fails error.Error { status: 422, .. }
 

@@ -1,5 +1,5 @@
 // Works out which of a notebook's entries a correction keeps, and as which of its new ones.
-import ./lines { Likeness }
+import ./likeness { Likeness }
 import ./pairing { Kind, Old }
 import ./state { Status }
 

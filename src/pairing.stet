@@ -1,5 +1,5 @@
 // Pairs a notebook's old entries with its new ones, in line order.
-import ./lines { Likeness }
+import ./likeness { Likeness }
 
 // Only entries of one kind pair off. An old entry that has to stay on its own line has a kind that
 // only the two share, since `held` is its position.

@@ -9,7 +9,7 @@ fn paired(olds: Str, news: Str) -> List<Int?> {
 }
 
 fn kind_of(letter: Char) -> Kind {
-  Kind { likeness: lines.read_line("{letter.lower_ascii()}").likeness() }
+  Kind { likeness: likeness.of(lines.read_line("{letter.lower_ascii()}")) }
 }
 
 test "entries that are alike pair off in line order, wherever they've moved" {

@@ -6,6 +6,8 @@ import ./lines { Line }
 import ./verdicts { Examined }
 import ./course
 import ./cycles
+import ./likeness
+import ./older_notebooks
 
 pub const member_role = 0
 pub const captain_role = 1
@@ -146,19 +148,8 @@ fn State.is_within_quota(self, owner: Str) -> Bool {
     and ids.sum(id => @entries.count_under(id)) <= max_entries_per_member
 }
 
-// If the notebook has no text of its own, this writes each entry at its line's number.
 pub fn State.text_of(self, id: Str) -> Text {
-  if @texts.get(id) is some(text) { return text }
-
-  var text = "", last_number = 1
-  for row in @entries.all().under(id) {
-    (_, number) = row.key()
-    text.add("\n".repeat(number - last_number))
-    text.add(row.value().line.on_one_line())
-    last_number = number
-  }
-
-  text
+  if @texts.get(id) is some(text) { text } else { older_notebooks.rebuilt_text(self, id) }
 }
 
 pub fn State.add_entries(edit self, id: Str, contents: lines.Contents) {
@@ -204,9 +195,9 @@ pub spec fn are_alike(was: State, old_key: EntryKey, now: State, key: EntryKey) 
   was.entries.row(old_key) is some(before)
     and now.entries.row(key) is some(after)
     and if was.is_accepted(old_key) {
-      lines.are_alike(before.line, after.line)
+      likeness.are_alike(before.line, after.line)
     } else {
-      lines.is_alike_today(before.line, after.line)
+      older_notebooks.is_alike_today(before.line, after.line)
     }
 }
 
@@ -277,9 +268,9 @@ fn carries_on(before: State, old_key: EntryKey, was: Entry, origin: Origin, now:
   was.origin(old_key) == origin
     and was.rejection == now.rejection
     and if before.status(old_key, was) is :accepted {
-      was.line.likeness() == now.line.likeness()
+      likeness.of(was.line) == likeness.of(now.line)
     } else {
-      was.line.likeness_today() == now.line.likeness()
+      older_notebooks.likeness_today(was.line) == likeness.of(now.line)
     }
 }
 

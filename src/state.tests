@@ -200,15 +200,6 @@ test "a text comes and goes with its notebook" {
   })
 }
 
-test "a notebook with no text of its own has each entry at its line's number" {
-  var state = State {}
-  for id in ["n0", "n1"] {
-    state.add_entries(id, lines.read_notebook(" a \r\n# b\n\nc\rd\n# e\n"))
-  }
-
-  expect state.text_of("n0") == "a\n\n\nc\nd"
-}
-
 test "a member has at most 100 notebooks" {
   expect is_allowed("ann", state => for i in 1..100 { put_notebook(edit state, "ann", "n{i}") })
   expect not is_allowed("ann", state => for i in 1..101 { put_notebook(edit state, "ann", "n{i}") })

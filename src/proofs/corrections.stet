@@ -17,7 +17,7 @@ proof fn acceptance_is_kept(was: State, old_key: EntryKey, now: State, key: Entr
 proof fn one_is_accepted(state: State, id: Str, olds: [(EntryKey, Entry)], candidates: [Saved]) {
   require candidates.size == olds.size, are_listed(state, id, olds)
   require every at in 0..olds.size {
-    candidates[at].likeness == olds[at].1.line.likeness()
+    candidates[at].likeness == likeness.of(olds[at].1.line)
       and (candidates[at].status is :accepted) == state.is_accepted(olds[at].0)
   }
 
