@@ -2,8 +2,9 @@
 import error
 import server/http { Request, Response, SignedIn, Staff }
 import server/verbs { Verbs }
+import ./pages { Page, Paging }
 import ./state { database, State }
-import ./views { AcceptedView, Page, Paging, RowsView }
+import ./views { AcceptedView, RowsView }
 import ./course
 
 pub fn add_routes(edit router: http.Router<Text>) {

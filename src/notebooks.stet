@@ -3,11 +3,11 @@ import error
 import server/http { Created, Reply, Request, Response, SignedIn }
 import server/verbs { Verbs }
 import ./corrections
-import ./entry_pages
 import ./lines
+import ./pages { Page, Paging }
 import ./revisions { Seen }
 import ./state { captain_role, database, Entry, EntryKey, Notebook, State, Title }
-import ./views { EntryView, NotebookView, Page, Paging, RowsView, TextView }
+import ./views { EntryView, NotebookView, RowsView, TextView }
 import ./course
 
 const max_notebook_bytes = 128 << 10
@@ -74,21 +74,21 @@ fn correct(
 }
 
 fn check_may_correct(state: State, id: Str, seen: Seen, user_id: Str, role: Int) {
+  check_is_owner_or_captain(state, id, user_id, role, to: "correct")
+  revisions.check_is_current(state, id, seen)
+}
+
+// Fails with 404 if there's no such notebook, and with 403 for anyone else.
+fn check_is_owner_or_captain(state: State, id: Str, user_id: Str, role: Int, to: Literal) {
   notebook = error.found(state.notebooks.get(id))
   if notebook.owner != user_id and role < captain_role {
-    fail error.forbidden("Only its owner or the captain can correct a notebook.")
+    fail error.forbidden("Only its owner or the captain can {to} a notebook.")
   }
-
-  revisions.check_is_current(seen, notebook)
 }
 
 fn delete(caller: SignedIn<Text>, request: Request, id: Str) -> Response {
   database.write(request, caller, (state, tx) => {
-    notebook = error.found(state.notebooks.get(id))
-    if notebook.owner != tx.user_id and tx.role < captain_role {
-      fail error.forbidden("Only its owner or the captain can delete a notebook.")
-    }
-
+    check_is_owner_or_captain(state, id, tx.user_id, tx.role, to: "delete")
     state.remove_notebook(id)
     http.empty(204)
   })
@@ -120,7 +120,7 @@ fn show_text(_: SignedIn<Text>, request: Request, id: Str) -> TextView {
 fn list_entries(_: SignedIn<Text>, request: Request, id: Str, paging: Paging) -> Page<EntryView> {
   database.read(request, state => {
     _ = error.found(state.notebooks.get(id))
-    entry_pages.page(state, id, paging, (key, entry) => views.of_entry(state, key, entry))
+    pages.of_entries(state, id, paging, (key, entry) => views.of_entry(state, key, entry))
   })
 }
 

@@ -4,10 +4,10 @@ import json { Json }
 import server/http { Created, Reply, Request, Response, Staff }
 import server/verbs { Verbs }
 import ./duplicates
-import ./entry_pages
+import ./pages { Page, Paging }
 import ./revisions { Seen }
 import ./state { Accepted, database, Entry, EntryKey, Reason, State }
-import ./views { EntryView, Page, Paging }
+import ./views { EntryView }
 
 pub fn add_routes(edit router: http.Router<Text>) {
   router.read("GET /review", list_pending)
@@ -21,10 +21,10 @@ pub fn add_routes(edit router: http.Router<Text>) {
   })
 }
 
-type Kind = faulty | duplicate | clean
-data Wanted is http.Query { only: Kind? }
+type Filter = faulty | duplicate | clean
+data Wanted is http.Query { only: Filter? }
 
-spec fn belongs_in_review(state: State, key: EntryKey, only: Kind?) -> Bool {
+spec fn belongs_in_review(state: State, key: EntryKey, only: Filter?) -> Bool {
   is_sound = state.examined_at(key)?.verdict == :sound
   state.is_pending(key) and match only {
     none => true
@@ -35,19 +35,19 @@ spec fn belongs_in_review(state: State, key: EntryKey, only: Kind?) -> Bool {
 }
 
 // Returns the entry as the review shows it, or none if the review leaves it out.
-fn for_review(state: State, key: EntryKey, entry: Entry, only: Kind?) -> EntryView? {
+fn for_review(state: State, key: EntryKey, entry: Entry, only: Filter?) -> EntryView? {
   claim if state.holds(key, entry) { (result is not none) == belongs_in_review(state, key, only) }
   claim if state.holds(key, entry) and result is some(view) {
     (view.notebook, view.line) == key and view.is_true_in(state)
   }
 
   if state.status(key, entry) is not :pending { return none }
-  if only is some(kind) and not is_of_kind(state, key, entry, kind) { return none }
+  if only is some(filter) and not passes(state, key, entry, filter) { return none }
   views.of_entry(state, key, entry)
 }
 
-fn is_of_kind(state: State, key: EntryKey, entry: Entry, kind: Kind) -> Bool {
-  match kind {
+fn passes(state: State, key: EntryKey, entry: Entry, filter: Filter) -> Bool {
+  match filter {
     :faulty => not entry.line.is_sound()
     :duplicate => duplicates.is_duplicate(state, key)
     :clean => entry.line.is_sound() and not duplicates.is_duplicate(state, key)
@@ -63,7 +63,7 @@ fn list_pending(
   claim before for_review(_, _, _, only) { only == wanted.only }
 
   database.read(request, state => {
-    entry_pages.page(
+    pages.of_entries(
       state,
       none,
       paging,
@@ -87,7 +87,7 @@ fn reject(
   }
 
   database.write(request, captain, (state, _) => {
-    revisions.check_is_current(seen, error.found(state.notebooks.get(id)))
+    revisions.check_is_current(state, id, seen)
     entry = mark_rejected(edit state, (id, line), sent.reason)
     http.json_of(200, views.of_entry(state, (id, line), entry))
   })
@@ -109,7 +109,7 @@ fn accept(captain: Staff<Text>, request: Request, id: Str, line: Int, seen: Seen
   }
 
   database.write(request, captain, (state, tx) => {
-    revisions.check_is_current(seen, error.found(state.notebooks.get(id)))
+    revisions.check_is_current(state, id, seen)
     Created(views.of_accepted(add_to_library(edit state, (id, line), tx.now))).respond()
   })
 }
@@ -173,7 +173,7 @@ fn accept_notebook(captain: Staff<Text>, request: Request, id: Str, seen: Seen) 
   }
 
   database.write(request, captain, (state, tx) => {
-    revisions.check_is_current(seen, error.found(state.notebooks.get(id)))
+    revisions.check_is_current(state, id, seen)
     http.json_of(200, add_notebook_to_library(edit state, id, tx.now))
   })
 }

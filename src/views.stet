@@ -2,7 +2,6 @@
 // because it's saved.
 import format
 import json { Json }
-import server/http
 import ./corrections { Tally }
 import ./course
 import ./duplicates
@@ -11,13 +10,6 @@ import ./methods { Method }
 import ./notation
 import ./state { Accepted, Entry, EntryKey, Notebook, State, Status }
 import ./verdicts { Examined }
-
-pub type PageSize = Int where 1 <= it <= 200
-pub data Paging is http.Query { from: Text = "", limit: PageSize = 50 }
-
-// `next` is the following page's `from`.
-pub data Page<T> { items: List<T>, next: Text? }
-pub Page<T: Json> is Json { writes_null = true }
 
 pub data Counts { entries: Int, faulty: Int, duplicates: Int }
 

@@ -54,7 +54,12 @@ fn expect_refusals_to_change_nothing(id: Str, ann: TestClient, bo: TestClient, t
   expect_stale(accept(tess, id, 1), 2)
   expect_stale(reject(tess, id, 1, 1), 2)
   expect_stale(accept(tess, id, 4, 3), 2)
-  for revision in [1, 2] { expect correct(bo, id, revision, tuesday).status() == 403 }
+  for revision in [1, 2] {
+    refused = correct(bo, id, revision, tuesday)
+    expect refused.status() == 403
+    expect refused.text_at("message") == "Only its owner or the captain can correct a notebook."
+  }
+
   empty = correct(ann, id, 2, "# nothing")
   expect empty.status() == 422 and empty.text_at("error") == "no_entries"
   expect tower_rows() == before

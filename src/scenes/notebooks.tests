@@ -174,7 +174,9 @@ test "its owner or the captain deletes a notebook, which clears flags and spares
     bos = upload(bo, "B | 4 | 14x").text_at("id")
     _ = accept(captain, anns, 2)
 
-    expect bo.delete("/notebooks/{anns}").status() == 403
+    refused = bo.delete("/notebooks/{anns}")
+    expect refused.status() == 403
+    expect refused.text_at("message") == "Only its owner or the captain can delete a notebook."
     expect ann.delete("/notebooks/{anns}").status() == 204
     expect ann.get("/notebooks/{anns}/entries/1").status() == 404
     expect names_in(captain.get("/review?only=clean")) == "B"
