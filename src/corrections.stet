@@ -244,9 +244,9 @@ fn new_entry(
   olds: [(EntryKey, Entry)],
   revision: Int,
 ) -> Entry {
-  position = partner else return Entry { line, added_at: Origin { revision, line: number } }
+  position = partner else return Entry { line, saved_origin: Origin { revision, line: number } }
   (key, kept) = olds[position]
-  Entry { ..kept, line, added_at: kept.origin(key) }
+  Entry { ..kept, line, saved_origin: kept.origin(key) }
 }
 
 fn replace_entries(edit state: State, id: Str, news: [(Int, Entry)]) {

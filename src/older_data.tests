@@ -55,11 +55,11 @@ fn OlderData.add_notebook(self, edit state: State, owner: Str) {
     :entry(line, status) = older_line else continue
     key: EntryKey = (notebook_id, i + 1)
     rejection = if status is :rejected { some(reason_for(i + 1)) } else { none }
-    state.entries.put(key, Entry { line, rejection })
+    entry = Entry { line, rejection }
+    state.entries.put(key, entry)
     examined = line.examined() else continue
     if status is :accepted and line.is_sound() and not state.library.has(examined.fingerprint) {
-      accepted = Accepted { name: line.name, examined, source: key, accepted_at: now }
-      state.library.put(examined.fingerprint, accepted)
+      state.library.put(examined.fingerprint, Accepted(key, entry, examined, now))
     }
   }
 }

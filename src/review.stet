@@ -147,15 +147,7 @@ fn add_to_library(edit state: State, key: EntryKey, now: Moment) -> Accepted {
     fail error.conflict("The library already has this cycle of steps.", code: "duplicate")
   }
 
-  origin = entry.origin(key)
-  accepted = Accepted {
-    name: entry.line.name,
-    examined,
-    source: (key.0, origin.line),
-    source_revision: origin.revision,
-    accepted_at: now,
-  }
-
+  accepted = Accepted(key, entry, examined, now)
   state.library.insert(examined.fingerprint, accepted)
   state.entries.put(key, Entry { ..entry, rejection: none })
   accepted

@@ -40,11 +40,13 @@ pub data Origin { revision: Int, line: Int }
 pub data Entry {
   line: Line,
   rejection: Reason? = none,
-  added_at: Origin? = none,  // This is none until the notebook is corrected.
+  saved_origin: Origin? = none,  // This is none until the notebook is corrected, so ask `origin`.
 }
 
+pub Entry is store.Row { saved_origin as "added_at" }
+
 pub fn Entry.origin(self, key: EntryKey) -> Origin {
-  @added_at else Origin { revision: 1, line: key.1 }
+  @saved_origin else Origin { revision: 1, line: key.1 }
 }
 
 pub type Status = pending | accepted | rejected
@@ -65,17 +67,47 @@ pub NotebookIndexes is store.Indexes<Text, Notebook> {
 
 // A method in the library, whose key is its fingerprint. It's a copy, so it outlasts the notebook
 // that it came from. It names its entry by that one's origin, so a correction never has to edit it.
-pub data Accepted {
-  name: Text,
+pub type Accepted {
+  pub name: Text,
+  pub examined: Examined,
+
+  // The entry's notebook and origin, as they've always been saved. They're private so that the pair
+  // can't be taken for the entry's key, whose line a correction may have changed.
+  notebook_and_origin_line: (Text, Int),
+  origin_revision: Int = 1,
+  pub accepted_at: Moment,
+}
+
+pub Accepted is Equal
+
+pub Accepted is store.Row {
+  notebook_and_origin_line as "source"
+  origin_revision as "source_revision"
+}
+
+// `examined` is the entry's own method.
+pub fn Accepted.new(
+  key: EntryKey,
+  entry: Entry,
   examined: Examined,
-  source: EntryKey,
-  source_revision: Int = 1,
   accepted_at: Moment,
+) -> Accepted {
+  origin = entry.origin(key)
+  Accepted {
+    name: entry.line.name,
+    examined,
+    notebook_and_origin_line: (key.0, origin.line),
+    origin_revision: origin.revision,
+    accepted_at,
+  }
+}
+
+fn Accepted.origin(self) -> Origin {
+  Origin { revision: @origin_revision, line: @notebook_and_origin_line.1 }
 }
 
 pub fn Accepted.is_from(self, key: EntryKey, entry: Entry) -> Bool {
-  origin = entry.origin(key)
-  @source.0 == key.0 and @source.1 == origin.line and @source_revision == origin.revision
+  @notebook_and_origin_line.0 == key.0 and @origin() == entry.origin(key)
 }
 
 pub data LibraryIndexes { name: store.Index<Text> }
@@ -109,8 +141,8 @@ pub spec fn State.examined_at(self, key: EntryKey) -> Examined? {
 
 pub spec fn State.is_source_of(self, key: EntryKey, accepted: Accepted) -> Bool {
   @entries.row(key) is some(entry)
-    and accepted.source.0 == key.0
-    and entry.origin(key) == Origin { revision: accepted.source_revision, line: accepted.source.1 }
+    and accepted.notebook_and_origin_line == (key.0, entry.origin(key).line)
+    and accepted.origin_revision == entry.origin(key).revision
 }
 
 // The library has a method that came from this entry.
@@ -160,7 +192,7 @@ pub fn State.add_entries(edit self, id: Str, contents: lines.Contents) {
 
   claim every key: EntryKey {
     @entries.row(key) == (old self).entries.row(key)
-      or (key.0 == id and @entries.row(key) is some(entry) and entry.added_at is none)
+      or (key.0 == id and @entries.row(key) is some(entry) and entry.saved_origin is none)
   }
 
   for (number, line) in contents.lines { @entries.insert((id, number), Entry { line }) }
@@ -390,7 +422,7 @@ pub State is saved_state.Stored {
     // So a notebook is saved whole and removed whole, and its lines only change with its revision.
     with_notebook = entries.all_changes(before.entries, ((id, _), old_entry, new_entry) => {
       is_corrected(before, after, id) or match (old_entry, new_entry) {
-        (some(was), some(now)) => was.line == now.line and was.added_at == now.added_at
+        (some(was), some(now)) => was.line == now.line and was.saved_origin == now.saved_origin
         (none, _) => notebooks.has(id) and not before.notebooks.has(id)
         (_, none) => not notebooks.has(id)
       }

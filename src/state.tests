@@ -36,7 +36,7 @@ const hunt = "Hunt | 4 | x14"
 fn accepted_as(written: Str) -> Accepted {
   line = lines.read_line(written)
   examined = line.examined() else panic("unreadable")
-  Accepted { name: line.name, examined, source: ("n0", 1), accepted_at: Moment.epoch() }
+  Accepted(("n0", 1), Entry { line }, examined, Moment.epoch())
 }
 
 fn hunt_id() -> Text { accepted_as(hunt).examined.fingerprint }
@@ -89,7 +89,7 @@ test "entries come and go with their notebook" {
 }
 
 fn entry_from(revision: Int, line: Int, written: Str = hunt) -> Entry {
-  Entry { ..entry(written), added_at: Origin { revision, line } }
+  Entry { ..entry(written), saved_origin: Origin { revision, line } }
 }
 
 test "an entry is accepted by its origin, and not by the line that it's on now" {
@@ -162,10 +162,10 @@ test "even the captain's correction leaves the library alone" {
   })
 }
 
-test "the entries that a correction adds are pending" {
+test "an entry doesn't become accepted by being added in a correction" {
   expect is_allowed("ann", state => revise(edit state, [entry_from(2, 1)]))
   var before = first_state()
-  before.library.put(hunt_id(), Accepted { ..accepted_as(hunt), source_revision: 2 })
+  before.library.put(hunt_id(), Accepted { ..accepted_as(hunt), origin_revision: 2 })
   expect not is_allowed_from(before, "ann", state => revise(edit state, [entry_from(2, 1)]))
 }
 

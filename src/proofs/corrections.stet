@@ -50,19 +50,19 @@ proof fn origins_differ(
   require every at in 0..news.size {
     if partners[at] is some(position) {
       0 <= position < olds.size
-        and news[at].1.added_at == olds[position].1.origin(olds[position].0)
+        and news[at].1.saved_origin == olds[position].1.origin(olds[position].0)
         and every before in 0..at { partners[before] != some(position) }
     } else {
-      news[at].1.added_at == Origin { revision, line: news[at].0 }
+      news[at].1.saved_origin == Origin { revision, line: news[at].0 }
     }
   }
 
   claim if was.has_distinct_origins() {
     every a in 0..news.size {
-      news[a].1.added_at is some(origin)
+      news[a].1.saved_origin is some(origin)
         and origin.revision <= revision
         and every b in 0..news.size {
-          if news[a].0 != news[b].0 { news[a].1.added_at != news[b].1.added_at }
+          if news[a].0 != news[b].0 { news[a].1.saved_origin != news[b].1.saved_origin }
         }
     }
   }
