@@ -3,11 +3,12 @@
 part proofs/corrections
 
 import error
+import ./correction_rules { are_alike, is_added, is_kept }
 import ./likeness
 import ./lines { Contents, Line }
 import ./matching { Saved }
 import ./older_notebooks
-import ./state { are_alike, Entry, EntryKey, is_kept, Notebook, Origin, State }
+import ./state { Entry, EntryKey, Notebook, Origin, State }
 
 pub data Tally { kept: Int, added: Int, removed: Int }
 
@@ -67,7 +68,7 @@ pub fn apply(edit state: State, id: Str, text: Str, contents: Contents) -> Tally
   claim if succeeds and state.notebooks.row(id) is some(revised) {
     every number: Int {
       if state.entries.row((id, number)) is not none {
-        state.is_added((id, number), revised.revision)
+        is_added(state, (id, number), revised.revision)
           or any old_number: Int { is_kept(was, (id, old_number), state, (id, number)) }
       }
     }
@@ -170,7 +171,7 @@ pub fn apply(edit state: State, id: Str, text: Str, contents: Contents) -> Tally
     if partners[at] is some(position) {
       is_kept(was, olds[position].0, state, (id, news[at].0))
     } else {
-      state.is_added((id, news[at].0), revision)
+      is_added(state, (id, news[at].0), revision)
     }
   }
 
