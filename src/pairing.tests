@@ -1,16 +1,26 @@
-import ./lines
+import ./lines { Line }
 
 // Each letter is an entry, and a capital is one that's accepted.
 fn paired(olds: Str, news: Str) -> List<Int?> {
+  letters = olds.char_list()
   pair_off(
-    olds.char_list().map(it => Old { kind: kind_of(it), is_accepted: it is 'A'..='Z' }),
-    news.char_list().map(it => kind_of(it)),
+    List.filled_by(letters.size, position => old_entry(position + 1, letters[position])),
+    news.char_list().map(letter => likeness.of(line_of(letter))),
   )
 }
 
-fn kind_of(letter: Char) -> Kind {
-  Kind { likeness: likeness.of(lines.read_line("{letter.lower_ascii()}")) }
+fn old_entry(number: Int, letter: Char) -> OldEntry {
+  line = line_of(letter)
+  OldEntry {
+    key: ("n", number),
+    entry: Entry { line },
+    status: if letter is 'A'..='Z' { :accepted } else { :pending },
+    as_saved: likeness.of(line),
+    today: likeness.of(line),
+  }
 }
+
+fn line_of(letter: Char) -> Line { lines.read_line("{letter.lower_ascii()}") }
 
 test "entries that are alike pair off in line order, wherever they've moved" {
   expect paired("abc", "cda") == [2, none, 0]
