@@ -82,12 +82,14 @@ pub State is saved_state.Stored {
   }
 }
 
+// The rules about entries are `inline`, since their proofs have to follow each route's loops.
+
 fn is_library_unchanged(before: State, after: State) -> Bool {
   after.library.all_changes(before.library, (_, _, _) => false)
 }
 
 // A correction moves entries to other lines, so its rejections have their own rule.
-fn are_rejections_unchanged(before: State, after: State) -> Bool {
+inline fn are_rejections_unchanged(before: State, after: State) -> Bool {
   after.entries.all_changes(before.entries, ((id, _), old_entry, new_entry) => {
     new_entry is none
       or new_entry?.rejection == old_entry?.rejection
@@ -137,7 +139,7 @@ fn corrections_accept_nothing(before: State, after: State) -> Bool {
 }
 
 // So a notebook is saved whole and removed whole, and its lines only change with its revision.
-fn entries_go_with_notebooks(before: State, after: State) -> Bool {
+inline fn entries_go_with_notebooks(before: State, after: State) -> Bool {
   with_notebook = after.entries.all_changes(before.entries, ((id, _), old_entry, new_entry) => {
     is_corrected(before, after, id) or match (old_entry, new_entry) {
       (some(was), some(now)) => was.line == now.line and was.saved_origin == now.saved_origin
