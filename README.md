@@ -1,46 +1,133 @@
 # Ringing Method Library Import
 
-An HTTP service for one tower. Members upload notebooks of methods. The service expands each entry
-into its rows and flags the faulty ones and the duplicates, and the captain accepts entries into
-the library, singly or a notebook at a time. A notebook can be corrected without losing the captain's
-decisions.
+This is an HTTP service that helps one tower of bell ringers keep a library of methods.
 
-## Running it
+Ringers sound their bells in a different order each time round, and each order is a **row**. On four
+bells the starting order is `1234`. A **method** is a list of steps that's repeated until the starting
+order comes back at the end of the list. In each step some positions stay put, and the other bells swap
+in neighboring pairs, which makes one **change** from a row to the next.
 
-    stet build
-    JOIN_CODE=look-to CAPTAIN_NAME=tess CAPTAIN_PASSWORD='a long password' tmp/main
+Members upload **notebooks** of methods, with an **entry** on each line. The service works out each
+entry's rows. An entry is **sound** if it gets back to the start without repeating a row, and otherwise
+it's **faulty**. It's a **duplicate** if another has the same bells and cycle of steps, even if that
+begins elsewhere in the cycle. The tower's **captain** reviews the entries, and accepts sound ones into
+the **library**, which holds each cycle once.
 
-It listens on `HOST` and `PORT` (127.0.0.1:8080), and keeps its data in the folder `DATA` (data/).
-A member is whoever signs up with `JOIN_CODE`, and every member sees every notebook. There are two
-limits: members can't be removed by others, and passwords can't be changed. That goes for the captain
-too, whose account is made once, so a new `CAPTAIN_PASSWORD` doesn't change it.
+## Writing a notebook
 
-    field() { python3 -c "import json, sys; print(json.load(sys.stdin)['$1'])"; }
-    url=127.0.0.1:8080
-    ann=$(curl -s $url/join -d 'name=ann&password=another+password&code=look-to' | field token)
-    tess=$(curl -s $url/login -d 'name=tess&password=a+long+password' | field token)
+A notebook is UTF-8 text, and each entry is written as `name | bells | notation`:
 
-    id=$(curl -s "$url/notebooks?title=Tuesday" --oauth2-bearer $ann --data-binary '
-    Plain Bob | Minor | x16x16x16,12
-    Our Own   | 6     | 2-1-1-1-1-1-
-    Slip      | 6     | x16.16' | field id)
+```text
+# Tuesday's practice
+Hunt      | 4     | x14
+Plain Bob | Minor | x16x16x16,12
+```
 
-    curl "$url/review?only=duplicate" --oauth2-bearer $tess
-    curl -X POST $url/notebooks/$id/entries/2/accept --oauth2-bearer $tess
-    curl $url/library --oauth2-bearer $ann
+Hunt has two steps. In `x` every pair swaps, and in `14` the first and fourth positions stay put. So its
+rows are 1234, 2143, 2413, 4231, 4321, 3412, 3142, 1324 and 1234 again.
 
-The example's notebook begins with a blank line, so its first entry is on line 2.
+Blank lines and lines that begin with `#` are skipped, and a byte order mark (U+FEFF) is ignored wherever
+it stands. The bells are a number from 2 to 33, or the ringers' name for that number, from Singles (3) to
+Maximus (12). The steps are written in place notation:
+
+| Write | For |
+|-|-|
+| `14` | A step in which these positions stay put. After 9 come `0ETABCDFGHJKLMNPQRSUVWYZ`, in either case |
+| `4` | The same: a first or last position may be left out if its bell has nobody to swap with |
+| `x`, `×` or a dash | A step in which every pair swaps |
+| `.` or a space | The gap between steps, which isn't needed beside an `x` |
+| `x16x16x16,12` | Parts that are each mirrored about their last step: `x16x16x16x16x16x12` |
+| `&x16x16x16,+12` | The same. If any part has a `&` or a `+`, only those with a `&` are mirrored |
+
+Write every cross the same way, and put a comma before the lead's last step. A notation with both a
+dash and an `x`, `X` or `×`, such as `x16x16x16 - 12`, is `bad_notation`. **With no `x`, every dash is
+still a cross,** so `-16-16-16 - 12` is a sound method of 32 changes, and isn't Plain Bob.
+
+A faulty entry doesn't hold up the others. It's saved with a `fault`, which has a message and a code:
+
+| Code | Meaning |
+|-|-|
+| `bad_line` | The line doesn't have a name, a number of bells and a notation. |
+| `bad_notation` | The notation can't be read. |
+| `repeats_row` | A row comes twice before the method's end. |
+| `too_long` | The method doesn't get back to the start within 100,000 changes. |
+
+## From upload to library
+
+Build the server and start it. The first start makes the captain's account.
+
+```sh
+stet build
+JOIN_CODE=look-to CAPTAIN_NAME=tess CAPTAIN_PASSWORD='a long password' tmp/main
+```
+
+It listens on `HOST` and `PORT` (127.0.0.1:8080), and keeps its data in the folder `DATA` (data/). Run the
+rest in a second terminal, which needs curl and Python 3. The comments show the part of each answer that
+matters.
+
+Ann joins with the tower's code, and Tess, the captain, logs in. Each gets a token.
+
+```sh
+field() { python3 -c "import json, sys; print(json.load(sys.stdin)['$1'])"; }
+url=127.0.0.1:8080
+ann=$(curl -s $url/join -d 'name=ann&password=another+password&code=look-to' | field token)
+tess=$(curl -s $url/login -d 'name=tess&password=a+long+password' | field token)
+```
+
+Ann uploads a notebook. Use `--data-binary`, since `curl -d @file` strips a file's line breaks.
+
+```sh
+id=$(curl -s "$url/notebooks?title=Tuesday" --oauth2-bearer $ann --data-binary \
+'Plain Bob | Minor | x16x16x16,12
+Our Own   | 6     | 2-1-1-1-1-1-
+Slip      | 6     | x16.16' | field id)
+
+curl -s $url/notebooks/$id --oauth2-bearer $ann
+# {…"title":"Tuesday",…"revision":1,"counts":{"entries":3,"faulty":1,"duplicates":2}}
+```
+
+Tess reviews it. Slip repeats a row, and Our Own is just Plain Bob begun at another step.
+
+```sh
+curl -s "$url/review?only=faulty" --oauth2-bearer $tess
+# {"items":[{…"line":3,…"fault":{"code":"repeats_row","message":"Row 3 repeats row 1."},…}],"next":null}
+
+curl -s $url/notebooks/$id/entries/3/rows --oauth2-bearer $tess
+# {"rows":["123456","214365","241635","214365",…],…}
+
+curl -s "$url/review?only=duplicate" --oauth2-bearer $tess
+# {"items":[{…"name":"Plain Bob",…"same_as_entries":[{…"line":2,"name":"Our Own"}]},…],"next":null}
+```
+
+She accepts Plain Bob and rejects its copy. Every member can then find Plain Bob in the library.
+
+```sh
+curl -s -X POST $url/notebooks/$id/entries/1/accept --oauth2-bearer $tess
+# {"id":"…","name":"Plain Bob",…}
+
+curl -s $url/notebooks/$id/entries/2/reject --oauth2-bearer $tess --json '{"reason": "It is Plain Bob"}'
+# {…"name":"Our Own","status":"rejected","rejection":"It is Plain Bob",…}
+
+curl -s $url/library --oauth2-bearer $ann
+# {"items":[{…"name":"Plain Bob","method":{"bells":6,…"changes":60},…}],"next":null}
+```
+
+An entry is `pending` until the captain has accepted or rejected it. She can't accept one that's faulty,
+or whose cycle is already in the library.
 
 ## Correcting a notebook
 
-The review above would show a slip on line 4. Ann fetches her text, mends it and sends it back, with
-the revision that she read. The captain then accepts the line, at the new revision:
+Ann fetches her text, mends the slip and sends the text back, with the revision that she read. The
+captain then accepts the line, at the new revision.
 
-    curl "$url/review?only=faulty" --oauth2-bearer $tess     # Slip: "Row 3 repeats row 1."
-    curl -s $url/notebooks/$id/text --oauth2-bearer $ann | field text | sed 's/x16[.]16/x16/' |
-      curl -X PUT "$url/notebooks/$id?revision=1" --oauth2-bearer $ann --data-binary @-
-    # {…, "revision": 2, …, "correction": {"kept": 2, "added": 1, "removed": 1}}
-    curl -X POST "$url/notebooks/$id/entries/4/accept?revision=2" --oauth2-bearer $tess
+```sh
+curl -s $url/notebooks/$id/text --oauth2-bearer $ann | field text | sed 's/x16[.]16/x16/' |
+  curl -s -X PUT "$url/notebooks/$id?revision=1" --oauth2-bearer $ann --data-binary @-
+# {…"revision":2,…"correction":{"kept":2,"added":1,"removed":1}}
+
+curl -s -X POST "$url/notebooks/$id/entries/3/accept?revision=2" --oauth2-bearer $tess
+# {"id":"…","name":"Slip",…}
+```
 
 An old entry and a new one are *alike* if they have exactly the same name, bells and steps, begun at
 the same step, however the bells and steps are spelled. Entries that can't be read are alike if
@@ -63,7 +150,90 @@ A notebook's `revision` is 1 at its upload, and one more after each correction. 
 and rejecting take `?revision=N`, which is 1 if it's left out. If that isn't the notebook's, the answer
 is 409 `stale`, and nothing changes. Read the notebook again, since its lines may have moved.
 
-## Notebooks that an earlier build saved
+## Accepting a whole notebook
+
+The captain rejects what she doesn't want, and accepts the rest in one request.
+
+```sh
+id=$(curl -s "$url/notebooks?title=Friday" --oauth2-bearer $ann --data-binary \
+'Grandsire | 5 | 3,1.5.1.5.1
+Kent      | 6 | 34x34.16x12x16x12x16,16
+Smudge    | 6 | x55' | field id)
+
+curl -s $url/notebooks/$id/entries/2/reject --oauth2-bearer $tess --json '{"reason": "Not for us"}'
+# {…"name":"Kent","status":"rejected",…}
+
+curl -s -X POST $url/notebooks/$id/accept --oauth2-bearer $tess
+# {"accepted":[{"line":1,"id":"…"}],"skipped":[{"line":2,"reason":"rejected"},{"line":3,"reason":"faulty"}]}
+```
+
+The pending, sound entries go into the library in line order, all together or not at all, and each `id`
+is a method's id there. Both lists are whole and in line order, and the answer is 200 even if `accepted`
+is empty. An entry is skipped, and stays as it was, for the first of these reasons that fits:
+
+- `already_accepted` means that the library has its method from this very entry.
+- `rejected` means that the captain has rejected it. She can still accept it singly.
+- `faulty` means that it has a fault.
+- `duplicate` means that the library has its cycle, even from an earlier line in this request. A copy in
+  another notebook doesn't hold it back.
+
+**A rejection is of one entry,** so that the captain can reject a misnamed copy and let the right one in.
+To keep a method out, reject every copy, even in the same notebook.
+
+**A notebook that has been corrected needs its revision,** as in `/accept?revision=2`, or the answer
+is 409 `stale`. That way a correction can't slip in a method that the captain hasn't read.
+
+## Members and the captain
+
+A member is whoever joins with `JOIN_CODE`, and every member sees every notebook. Members can't be
+removed by others, and passwords can't be changed. That goes for the captain too, whose account is made
+once, so a new `CAPTAIN_PASSWORD` doesn't change it.
+
+To hand over the captaincy, stop the server, and start it with the new captain's name and password:
+
+```sh
+JOIN_CODE=look-to CAPTAIN_NAME=uma CAPTAIN_PASSWORD='another long password' tmp/main
+```
+
+That makes their account, and every earlier captain becomes an ordinary member before any request is
+answered. A former captain keeps their account, password, tokens and notebooks, and what they accepted
+or rejected stays as it is. A captain can't delete their account until they've handed over.
+
+**The new captain needs a name that nobody has had,** even if they're already a member. With a
+member's name, a former captain's or a password that's refused, the server logs a warning, makes no
+account and changes nobody's role. So check that the new captain can log in and get `/review`.
+
+A handover is also the cure for a captain's lost or stolen password: hand over to yourself, under a
+new name. A thief then has only a member's rights, over the old account and its notebooks.
+
+Data from before there were handovers may have several captains. They all stay until the next one.
+
+## Backups
+
+Everything that the server saves is in its data folder. To take a backup, stop the server with Ctrl-C or
+SIGTERM, wait until it has ended, and copy the whole folder to a new name. Then start the server again.
+
+```sh
+cp -a data data-backup
+```
+
+Keep a copy on another machine, and keep it private, since it has the members' accounts. The server
+doesn't know of such a copy, so it still logs a reminder about backups at each start.
+
+**Stop the server before you restore a backup.** If you swap the folder while it runs, it can go on
+writing to the old one, and uploads that got 201 are then gone after a restart. Once it has ended, set
+the data aside, copy the backup in its place, and start the server again:
+
+```sh
+mv data data-before-restoring
+cp -a data-backup data
+```
+
+The tower is then as it was when the backup was taken, and that includes its members and its captain.
+
+## Upgrading from an earlier build
+
+Take a backup first, since an earlier build may not open what this one saves.
 
 **A saved entry keeps its reading until its notebook is corrected.** So an older notebook may still
 call `x16x16x16 - 12` sound, have a comment for an entry, or call a line with minus signs faulty. The
@@ -77,75 +247,7 @@ the captain withdraws it. In a text that's sent back, it never takes a rejected 
 would be removed and nothing is readable, the answer is `nothing_readable`, so mend its line too.
 
 A notebook that was saved before there were corrections is at revision 1, and its text has lost its
-comments. Take a backup before upgrading, since an earlier build may not open what this one saves.
-
-## Accepting a whole notebook
-
-The captain rejects what she doesn't want, and accepts the rest in one request:
-
-    id=$(curl -s "$url/notebooks?title=Friday" --oauth2-bearer $ann --data-binary '
-    Grandsire | 5 | 3,1.5.1.5.1
-    Kent      | 6 | 34x34.16x12x16x12x16,16
-    Smudge    | 6 | x55' | field id)
-
-    curl $url/notebooks/$id/entries/3/reject --oauth2-bearer $tess --json '{"reason": "Not for us"}'
-    curl -X POST $url/notebooks/$id/accept --oauth2-bearer $tess
-    # {"accepted": [{"line": 2, "id": "…"}],
-    #  "skipped": [{"line": 3, "reason": "rejected"}, {"line": 4, "reason": "faulty"}]}
-
-The pending, sound entries go into the library, all together or not at all, and each `id` is a method's
-id there. Both lists are whole and in line order, and the answer is 200 even if `accepted` is empty.
-An entry is skipped, and stays as it was, for the first of these reasons that fits:
-
-- `already_accepted`.
-- `rejected`. The captain can still accept it singly.
-- `faulty`.
-- `duplicate`, if the library has its cycle, even from an earlier line in this request. A copy in
-  another notebook doesn't hold it back.
-
-**A notebook that has been corrected needs its revision,** as in `/accept?revision=2`, or the answer
-is 409 `stale`. That way a correction can't slip in a method that the captain hasn't read.
-
-## Handing over the captaincy
-
-Stop the server, and start it with the new captain's name and password:
-
-    JOIN_CODE=look-to CAPTAIN_NAME=uma CAPTAIN_PASSWORD='another long password' tmp/main
-
-That makes their account, and every earlier captain becomes an ordinary member before any request is
-answered. A former captain keeps their account, password, tokens and notebooks, and what they accepted
-or rejected stays as it is. A captain can't delete their account until they've handed over.
-
-**The new captain needs a name that nobody has had,** even if they're already a member. With a
-member's name, a former captain's or a password that's refused, the server logs a warning, and starts
-with the captain that it had. So check that the new captain can log in and get `/review`.
-
-A handover is also the cure for a captain's lost or stolen password: hand over to yourself, under a
-new name. A thief then has only a member's rights, over the old account and its notebooks.
-
-Data from before there were handovers may have several captains. They all stay until the next one.
-
-## Notebooks
-
-A notebook is UTF-8 text with one entry on a line: `name | bells | notation`. Blank lines and lines
-that begin with `#` are skipped, and a byte order mark (U+FEFF) is ignored wherever it stands. The
-bells are a number from 2 to 33, or a stage from Singles to Maximus. The notation is place notation:
-
-| Write | For |
-|-|-|
-| `14` | A step in which these positions stay put. After 9 come `0ETABCDFGHJKLMNPQRSUVWYZ`, in either case |
-| `4` | The same: a first or last position may be left out if its bell has nobody to swap with |
-| `x`, `×` or a dash | A step in which every pair swaps |
-| `.` or a space | The gap between steps, which isn't needed beside an `x` |
-| `x16x16x16,12` | Parts that are each mirrored about their last step: `x16x16x16x16x16x12` |
-| `&x16x16x16,+12` | The same. If any part has a `&` or a `+`, only those with a `&` are mirrored |
-
-Write every cross the same way, and put a comma before the lead's last step. A notation with both a
-dash and an `x`, `X` or `×`, such as `x16x16x16 - 12`, is `bad_notation`. **With no `x`, every dash is
-still a cross,** so `-16-16-16 - 12` is a sound method of 32 changes, and isn't Plain Bob.
-
-An entry's `fault` is `bad_line`, `bad_notation`, `repeats_row` or `too_long`, with a message. Its
-`is_duplicate` comes with `same_as_library` and `same_as_entries`.
+comments.
 
 ## Routes
 
@@ -157,7 +259,7 @@ An entry's `fault` is `bad_line`, `bad_notation`, `repeats_row` or `too_long`, w
 | `GET /notebooks`, `/notebooks/:id` | Members | Notebooks, newest first, with counts of faults and duplicates |
 | `GET /notebooks/:id/text` | Members | Its `revision`, and its `text` exactly as last sent |
 | `PUT /notebooks/:id?revision=…` | Its owner, or the captain | Replaces its text with the body, under an upload's limits |
-| `GET /notebooks/:id/entries`, `…/:line`, `…/:line/rows` | Members | Its entries, one of them, and that one's rows |
+| `GET /notebooks/:id/entries`, `…/:line`, `…/:line/rows` | Members | Its entries, one of them, and that one's rows, or 409 `unreadable` if it has none |
 | `DELETE /notebooks/:id` | Its owner, or the captain | Deletes it. The library keeps what was accepted |
 | `GET /review` | The captain | Pending entries, oldest first. Add `?only=faulty`, `duplicate` or `clean` |
 | `POST /notebooks/:id/accept?revision=…` | The captain | Adds its pending, sound entries to the library, and lists the `accepted` and the `skipped` |
@@ -167,132 +269,59 @@ An entry's `fault` is `bad_line`, `bad_notation`, `repeats_row` or `too_long`, w
 | `DELETE /library/:id` | The captain | Withdraws a method, whose entry is then pending again |
 | `GET /healthz` | Anyone | Says that the server is up |
 
-A list is `{"items": […], "next": …}`. Pass `next` as `from` for the following page, and `limit` (up
-to 200) for its size. In `/review` and `/notebooks/:id/entries`, if the notebook that a page ended in
-has since been corrected, the next page begins it again, at its new `revision`.
+A list is `{"items": […], "next": …}`. Pass `next` as `from` for the following page, and `limit` for
+its size, which is from 1 to 200, or 50 if it's left out. In `/review` and `/notebooks/:id/entries`, if
+the notebook that a page ended in has since been corrected, the next page begins it again, at its new
+`revision`.
 
 NOTES.md has the limits and the smaller rules.
 
-## What's proved
+## What's proved, and what's only tested
 
-The proofs have three limits:
-- Those about saved data start from an empty store, so they trust what an earlier version saved.
-- They all take the server library's word for who is calling, and for what its tables and indexes hold.
-- They're about calls that return, and not about crashes or time limits.
+`stet prove --thorough` checks the proofs, and `stet test --thorough --scripts` runs the tests.
 
-**Notation.** If a notation is read, its steps come in the order written, mirrored as marked. In
-each, the written positions stay put, and no others do but perhaps the first and the last. In an
-`x`, none does. A step whose positions are in rising order and can be rung is never refused. A
-notation with both a dash and an `x` always is. src/grammar.stet says this in full. Cutting a notebook
-into lines, and a line at its bars and commas, is only tested. So are ignoring byte order marks,
-reading the number of bells, which mistake is named, and that a whole valid notation is accepted.
+### Proved
 
-**Rows.**
-- A method's rows begin in the starting order. At each step its pairs swap and the other bells stay.
-  They end the first time that the starting order is back at the end of a repetition, or else after
-  100,000 changes.
-- Every row has each bell once, and no bell moves more than one position in a step.
-- Both rows routes return just those rows, of the method that was asked for, with each bell's own
-  symbol. Turning them into JSON is only tested.
+The proofs are about calls that return, and not about crashes or time limits. They trust what an earlier
+build saved, and they trust Stet's own server code for who is calling and what's stored.
 
-**Verdicts.** A method is judged sound exactly if it comes round within that limit and repeats no row
-before its final return, and too long exactly if it doesn't come round. Otherwise the verdict has the
-first row that's a repeat, and the row that it repeats. Its count of changes is that of its rows.
-Putting those numbers into a reply is only tested.
+- **Notation.** A notation that's read gives its steps in the order written, mirrored as marked, and the
+  written positions stay put. One with both a dash and an `x` is always refused.
+- **Rows.** A method's rows follow its steps until it ends, or for 100,000 changes. Every row has each
+  bell once, and no bell moves more than one position in a step. A method is judged sound exactly if it
+  ends within that limit and repeats no row on the way.
+- **Duplicates.** An entry is flagged exactly if another entry, or a library method from another entry,
+  has its bells and cycle of steps. Only a collision in SHA-256 could flag any other.
+- **The library.** It holds only sound methods, and each cycle once. Only the captain changes it or
+  rejects an entry. Accepting a whole notebook names each entry once, lists exactly the methods that it
+  added, and accepts no entry that was rejected.
+- **Revisions.** A correction, an acceptance or a rejection is only made at the revision that was sent,
+  so two corrections to one revision can't both be saved.
+- **Corrections.** Only a notebook's owner or the captain can correct or remove it. A correction leaves
+  the library and other notebooks alone. Each new entry is either added with no rejection, or replaces an
+  old one that's alike and has its rejection. If it reads as that one was saved, it's accepted exactly if
+  that one was. A text with nothing readable never removes an accepted or rejected entry.
+- **Accounts.** Joining needs a passed check of the join code, no request sets a role, and a captain
+  can't leave. A handover comes before any request, and gives every other captain a lower role.
 
-**Duplicates.**
-- Duplicates are found by a *fingerprint*. Methods with the same number of bells and the same cycle of
-  steps share one, wherever they begin the cycle and however many times they write it out. Other
-  methods could only share one by a collision in SHA-256.
-- An entry is flagged exactly if it shares its fingerprint with another entry, or with a library method
-  that came from another entry.
-- `same_as_library` and `same_as_entries` name only true duplicates, and a flagged entry has at least
-  one named. That they're the ten earliest is only tested.
-- An entry is shown as accepted exactly if the library has its method from that entry, as pending
-  exactly if it's neither accepted nor rejected, and with no fault exactly if it's sound. The revision
-  that it shows is its notebook's.
-- The review's filter passes an entry exactly if it's pending and of the kind asked for.
+### Checked on every change, and not proved
 
-Those are about one entry at a time. That a list's pages hold every entry that they should, in
-order, and whatever is corrected between them, is only tested. So are a notebook's counts of faults and
-duplicates.
+A change is refused if it would put a member over their quota, or if a correction would make an entry
+accepted. A method that enters the library is also rung again, whichever build saved it.
 
-**Accepting.** An entry is accepted singly exactly if it's sound and the library lacks its fingerprint.
-That adds the entry's own method and name, and replaces nothing. That rejecting an entry saves the
-rejection, and that withdrawing a method removes it, are only tested.
+### Only tested
 
-**Accepting a whole notebook.**
-- It's only done to the notebook that was asked for, at the revision that was sent.
-- The answer names each of the notebook's entries once, and each list is in line order.
-- `accepted` has exactly the methods that were added. Each is a pending, sound entry's own method and
-  name, under the id that's given. Nothing else in the library changes.
-- Every other entry is skipped for the first reason that fits. A `duplicate` has its fingerprint in the
-  library by the end, from another entry.
-- Every rejection stays as it was, and no rejected entry becomes accepted. **Its method can still get
-  in** from a pending copy, even in the same notebook, so reject every copy.
+- Reading a notebook is only tested: its lines, bars and commas, byte order marks, the number of bells,
+  the limits, and that every valid notation is read. So is how an earlier build's lines read today.
+- What the routes send is only tested: the JSON, the counts, the order of refusals, who may read, and
+  that a list's pages hold all that they should.
+- It's only tested that a rejection or a withdrawal is saved, that a correction saves the text that was
+  sent, that entries which are alike pair off in line order, and that a text that's sent back keeps its
+  rejections. The last two are proved of the pairing alone.
+- It's only tested that the join code is compared correctly, that members lack the captain's role, which
+  starts are handovers, that old tokens lose the captain's rights, and that a handover changes no
+  notebook or method.
+- Crashes, retries and simultaneous requests are only tested. That includes saving an upload, a
+  correction, a whole notebook's methods or a handover whole or not at all.
 
-That the methods are saved all together or not at all is only tested, with crashes and disk faults.
-So are turning the answer into JSON, and that the first of several with one cycle gets in.
-
-**Corrections.**
-- A correction, an acceptance or a rejection is only made at the revision that was sent. A correction
-  takes the notebook to the next one, so two to one revision can't both be saved.
-- The notebook then has just the new entries and the new text. Its title, owner and time of upload,
-  every other notebook and the library stay as they were.
-- Each new entry is either added, with no rejection, or takes the place of an old one that's alike, with
-  the same reason for rejection. It has the same status too, unless it takes a new reading, which is
-  checked and not proved. No old entry is kept twice.
-- One correction never removes an entry and adds one that's alike. Two corrections can, and the entry
-  then loses its rejection.
-- An accepted entry is kept if any new one is alike, unless its own line reads another way today and
-  the new one keeps a rejection.
-- A text in which nothing can be read never removes an accepted or rejected entry. `nothing_readable`
-  changes nothing, and is only given for such a text, in a notebook that has such an entry. That it
-  isn't given where they'd all be kept is only tested.
-
-Two more are proved of the pairing alone. That a correction gives it the entries in line order, and
-follows its answer, is only tested.
-- If the new entries are just the old ones as they read today, every rejected one that's still an entry
-  is kept. That `/text`, sent back, gives just those entries is only tested.
-- Other entries that are alike pair off in line order, except that an accepted one goes ahead of its
-  turn if it would be dropped.
-
-Also only tested: how a saved line reads today; that the new text is the one that was sent, that the
-new entries are read from it, and that `GET /notebooks/:id/text` returns it; the counts in `correction`;
-and the order of refusals.
-
-**For every route and job that saves:**
-- Every saved verdict and fingerprint is true of its method. The library holds only sound methods,
-  each under its own fingerprint, so none is there twice.
-- Only the captain changes the library or rejects an entry.
-- A notebook belongs to the member who uploaded it, and only they or the captain can correct or
-  remove it.
-- A notebook's text and entries are saved and removed with it, and what's written in them only changes
-  with a new revision. That they're all the entries that were sent is only tested.
-- A correction, even the captain's, leaves the library alone and makes no new rejection. It only
-  carries one over from an old entry that's alike.
-
-There, the captain is anyone with the captain's role. That other members lack it is only tested.
-
-**Joining.** `POST /join` signs someone up only after a passed check of the join code, and nothing
-else reads the code. Apart from a handover, nothing else calls the server library to add a member or
-set a role. The comparison of the code is only tested.
-
-**The captaincy.** A handover runs before the server takes requests, and no request sets a role. When
-the server library adds a captain, every other captain that it lists is given a lower role, and the
-new one is left alone. Only `DELETE /me` removes an account, and it never asks the library to delete
-a captain's. Nothing disables one.
-
-The rest is only tested: which starts make an account, that old tokens lose the captain's rights,
-that a handover is saved whole or not at all and outlasts a crash, and that it changes no notebook,
-entry, decision or library method.
-
-**Checked on every change to the data, and not proved:** a member's quota, and that no entry becomes
-accepted by a correction. The rules above on who may change what are checked then too. A method
-that enters the library is also rung again, and has to be sound and under its own fingerprint,
-whichever version saved it.
-
-**Only tested,** besides what's named above: writing a method's notation out; an upload's limits; the
-routes' JSON, statuses and who may read; that a stranger can't tell who is a member or what they've
-saved; and crashes, retries and simultaneous requests. Generated uploads, corrections, decisions,
-deletions, handovers and power losses are also compared with a plain model of the tower.
+The tests also compare the server with a plain model of the tower, through generated requests.
