@@ -298,9 +298,9 @@ build saved, and they trust Stet's own server code for who is calling and what's
 - **Revisions.** A correction, an acceptance or a rejection is only made at the revision that was sent,
   so two corrections to one revision can't both be saved.
 - **Corrections.** Only a notebook's owner or the captain can correct or remove it. A correction leaves
-  the library and other notebooks alone. Each new entry is either added with no rejection, or replaces an
-  old one that's alike and has its rejection. If it reads as that one was saved, it's accepted exactly if
-  that one was. A text with nothing readable never removes an accepted or rejected entry.
+  the library and other notebooks alone. Each new entry is either added with no rejection, or takes the
+  place and any rejection of an old one that's alike. Unless it takes a new reading, it's accepted exactly
+  if that one was. A text with nothing readable never removes an accepted or rejected entry.
 - **Accounts.** Joining needs a passed check of the join code, no request sets a role, and a captain
   can't leave. A handover comes before any request, and gives every other captain a lower role.
 

@@ -82,13 +82,12 @@ pub State is saved_state.Stored {
   }
 }
 
-// The rules about entries are `inline`, since their proofs have to follow each route's loops.
-
 fn is_library_unchanged(before: State, after: State) -> Bool {
   after.library.all_changes(before.library, (_, _, _) => false)
 }
 
-// A correction moves entries to other lines, so its rejections have their own rule.
+// A correction moves entries to other lines, so its rejections have their own rule. This is
+// `inline` so that its proof can follow each route's loops.
 inline fn are_rejections_unchanged(before: State, after: State) -> Bool {
   after.entries.all_changes(before.entries, ((id, _), old_entry, new_entry) => {
     new_entry is none
@@ -139,6 +138,7 @@ fn corrections_accept_nothing(before: State, after: State) -> Bool {
 }
 
 // So a notebook is saved whole and removed whole, and its lines only change with its revision.
+// This is `inline` so that its proof can follow each route's loops.
 inline fn entries_go_with_notebooks(before: State, after: State) -> Bool {
   with_notebook = after.entries.all_changes(before.entries, ((id, _), old_entry, new_entry) => {
     is_corrected(before, after, id) or match (old_entry, new_entry) {
